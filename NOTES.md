@@ -1,0 +1,15 @@
+# Notes
+
+## Open questions
+- The spec doesn't say whether the levels of one map may have different key types. Here they share one, since levels are moved by name at run time. A variant serves for a mix.
+- It says that levels can be "removed", and also collapsed with a combining function. Here those are two calls. Removing a level is refused, like a graft, if entries would collide.
+- It doesn't say what lining up does with an entry that has no partner. Here every entry of the deeper map is kept, and a second call finds the shallow entries that nothing matched.
+
+## Rules that must always hold
+1. I never find an empty branch, whatever I did to the map.
+2. A branch's count is the number of entries below it.
+3. If I reorder the levels and put them back, I have the same entries.
+4. A graft never overwrites my entries unless I give it a combining function. It's refused, and lists every collision.
+5. A call that's refused leaves my map as it was.
+6. A change touches only the entries that I named, and a slice that I cut out and graft back loses nothing.
+7. Every key has exactly one part for each level, and levels are matched by name, never by position.
