@@ -1,0 +1,76 @@
+// The nested maps behind a LevelMap. A tree knows the parts of a key only by their positions. It
+// knows nothing of the levels' names, or that its keys are all the same size.
+
+// A branch and all that's below it. `value` is the entry whose key ends here.
+pub type Tree<K: Key + Copy + Owned, V: Copy + Owned> {
+  value: V?,
+  children: Map<K, Tree<K, V>>,
+  pub readonly count: Size,
+}
+  // No branch is empty, apart from the top of an empty tree.
+  claim every _, child in @children { child.count > 0 }
+  // Each count is the number of entries here and below.
+  claim @count
+    == (if @value is none { 0 } else { 1 }) + @children.values().sum(child => child.count)
+
+pub fn Tree.new() -> Tree<K, V> { Tree { value: none, children: Map(), count: 0 } }
+
+// The value at a key. The claims below describe each change in terms of this.
+pub spec fn Tree.at(self, key: [K]) -> V? {
+  if key.is_empty() { return @value }
+  child = try @children.get(key[0])
+  child.at(key[1..])
+}
+
+pub fn Tree.get(self, key: [K]) -> read V? {
+  from self
+  claim terminates
+  claim identical(result, @at(key))
+
+  if key.is_empty() { return try @value }
+  child = try @children.get(key[0])
+  child.get(key[1..])
+}
+
+// Returns the value that was replaced.
+pub fn Tree.put(edit self, key: [K], take value: V) -> ignorable V? {
+  decreases key.size
+  claim terminates
+  claim identical(result, (old self).at(key))
+  claim @count == old @count + if result is none { 1 } else { 0 }
+  claim @count > 0
+  claim every other: List<K> {
+    identical(@at(other), if other == key { some(value) } else { (old self).at(other) })
+  }
+
+  previous = if key.is_empty() {
+    replace(edit @value, value)
+  } else {
+    // allow(deep-input): it goes one call deeper for each of the map's levels.
+    @children.get_or_insert(key[0], Tree.new()).put(key[1..], value)
+  }
+
+  if previous is none { @count += 1 }
+  previous
+}
+
+pub fn Tree.remove(edit self, key: [K]) -> ignorable V? {
+  claim terminates
+  claim identical(result, (old self).at(key))
+  claim @count == old @count - if result is none { 0 } else { 1 }
+  claim every other: List<K> {
+    identical(@at(other), if other == key { none } else { (old self).at(other) })
+  }
+
+  removed = if key.is_empty() {
+    @value.take()
+  } else {
+    edit child = try @children.get(key[0])
+    below = child.remove(key[1..])
+    if child.count == 0 { @children.swap_remove(key[0]) }
+    below
+  }
+
+  if removed is not none { @count -= 1 }
+  removed
+}
