@@ -4,7 +4,7 @@
 pub module
 
 import ./levels as naming { are_distinct, check_distinct }
-import ./tree { Tree }
+import ./tree/tree { Tree }
 
 // Values of type V, under keys that have one K for each level. A map with no levels has room for
 // one value, under the key [].
@@ -14,11 +14,15 @@ pub type LevelMap<K: Key + Copy + Owned, V: Copy + Owned> {
 }
   claim are_distinct(@levels)
   // Every key has one part for each level.
-  claim every key: List<K> { @root.at(key) is none or key.size == @levels.size }
+  claim @root.has_depth(@levels.size)
 
+// Two maps are equal if they have the same levels in the same order, and the same entries in any.
+LevelMap is Equal
+
+pub type Entry<K, V> = tree.Entry<K, V>
 pub type LevelError = naming.LevelError
 
-// A key didn't have one part for each level.
+// A key didn't have one part for each level, or a prefix had more.
 pub data WrongKeySize { parts: Size, levels: Size }
 
 WrongKeySize is Shown {
@@ -84,6 +88,52 @@ pub fn LevelMap.remove(edit self, key: [K]) -> ignorable V? fails WrongKeySize {
 
   @check_key(key)
   @root.remove(key)
+}
+
+// Returns the number of entries whose keys start with a prefix, without visiting them.
+pub fn LevelMap.count(self, prefix: [K]) -> Size fails WrongKeySize {
+  claim fails == (prefix.size > @levels.size)
+  claim if succeeds {
+    result == @entries().count(entry => prefix.is_prefix_of(entry.key))
+  }
+
+  @check_prefix(prefix)
+  @root.branch(prefix)?.count else 0
+}
+
+// Returns the parts that come next after a prefix, each with the number of entries under it.
+pub fn LevelMap.children(self, prefix: [K]) -> List<(K, Size)> fails WrongKeySize {
+  claim fails == (prefix.size > @levels.size)
+  claim if succeeds {
+    every (_, count) in result { count > 0 }
+  }
+
+  @check_prefix(prefix)
+  branch = @root.branch(prefix) else return []
+  branch.child_counts()
+}
+
+// Returns a copy of every entry, a branch at a time.
+pub fn LevelMap.entries(self) -> List<Entry<K, V>> {
+  claim result.size == @size()
+  claim every entry in result { identical(@at(entry.key), some(entry.value)) }
+  claim every key: List<K> {
+    result.count(entry => entry.key == key) == if @at(key) is none { 0 } else { 1 }
+  }
+
+  @root.entries()
+}
+
+// Calls `visit` with each key and value, and copies no values. It stops if `visit` fails.
+pub fn LevelMap.each<K, V, E>(self, visit: fn([K], V) fails E) fails E {
+  var path = List<K>()
+  @root.each(edit path, visit)
+}
+
+fn LevelMap.check_prefix(self, prefix: [K]) fails WrongKeySize {
+  if prefix.size > @levels.size {
+    fail WrongKeySize { parts: prefix.size, levels: @levels.size }
+  }
 }
 
 fn LevelMap.check_key(self, key: [K]) fails WrongKeySize {

@@ -1,6 +1,8 @@
 // The nested maps behind a LevelMap. A tree knows the parts of a key only by their positions. It
 // knows nothing of the levels' names, or that its keys are all the same size.
 
+part listing
+
 // A branch and all that's below it. `value` is the entry whose key ends here.
 pub type Tree<K: Key + Copy + Owned, V: Copy + Owned> {
   value: V?,
@@ -13,6 +15,8 @@ pub type Tree<K: Key + Copy + Owned, V: Copy + Owned> {
   claim @count
     == (if @value is none { 0 } else { 1 }) + @children.values().sum(child => child.count)
 
+Tree is Equal
+
 pub fn Tree.new() -> Tree<K, V> { Tree { value: none, children: Map(), count: 0 } }
 
 // The value at a key. The claims below describe each change in terms of this.
@@ -20,6 +24,15 @@ pub spec fn Tree.at(self, key: [K]) -> V? {
   if key.is_empty() { return @value }
   child = try @children.get(key[0])
   child.at(key[1..])
+}
+
+// Whether every entry is this many levels down.
+pub spec fn Tree.has_depth(self, depth: Int) -> Bool {
+  claim if result {
+    every key: List<K> { @at(key) is none or key.size == depth }
+  }
+
+  (@value is none or depth == 0) and every _, child in @children { child.has_depth(depth - 1) }
 }
 
 pub fn Tree.get(self, key: [K]) -> read V? {
@@ -39,6 +52,7 @@ pub fn Tree.put(edit self, key: [K], take value: V) -> ignorable V? {
   claim identical(result, (old self).at(key))
   claim @count == old @count + if result is none { 1 } else { 0 }
   claim @count > 0
+  claim if (old self).has_depth(key.size) { @has_depth(key.size) }
   claim every other: List<K> {
     identical(@at(other), if other == key { some(value) } else { (old self).at(other) })
   }
@@ -58,6 +72,7 @@ pub fn Tree.remove(edit self, key: [K]) -> ignorable V? {
   claim terminates
   claim identical(result, (old self).at(key))
   claim @count == old @count - if result is none { 0 } else { 1 }
+  claim if (old self).has_depth(key.size) { @has_depth(key.size) }
   claim every other: List<K> {
     identical(@at(other), if other == key { none } else { (old self).at(other) })
   }
@@ -73,4 +88,27 @@ pub fn Tree.remove(edit self, key: [K]) -> ignorable V? {
 
   if removed is not none { @count -= 1 }
   removed
+}
+
+// The count that's kept for the branch at a prefix, or 0 if there's no such branch.
+pub spec fn Tree.count_at(self, prefix: [K]) -> Int {
+  if prefix.is_empty() { return @count }
+  child = @children.get(prefix[0]) else return 0
+  child.count_at(prefix[1..])
+}
+
+// Returns all that's under a prefix, if there's such a branch.
+pub fn Tree.branch(self, prefix: [K]) -> read Tree<K, V>? {
+  from self
+  claim terminates
+  claim (result?.count else 0) == @count_at(prefix)
+
+  if prefix.is_empty() { return self }
+  child = try @children.get(prefix[0])
+  child.branch(prefix[1..])
+}
+
+// Returns the first parts of the keys, each with the number of entries under it.
+pub fn Tree.child_counts(self) -> List<(K, Size)> {
+  @children.map((part, child) => (part, child.count))
 }

@@ -1,0 +1,55 @@
+import levelmap { Entry, LevelMap, WrongKeySize }
+import ./samples { sample_sales }
+
+test "each branch counts the entries below it" {
+  sales = sample_sales()
+  expect sales.count([]) == 4 and sales.count(["north"]) == 3
+  expect sales.count(["north", "leeds"]) == 2 and sales.count(["north", "leeds", "tea"]) == 1
+  expect sales.count(["west"]) == 0 and sales.children(["west"]) == []
+  expect sales.children(["north"]) == [("leeds", 2), ("york", 1)]
+  expect sales.children(["north", "leeds", "tea"]) == []
+}
+
+test "a prefix can't be longer than a key" {
+  expect sample_sales().count(["a", "b", "c", "d"]) fails WrongKeySize { parts: 4, levels: 3 }
+  expect sample_sales().children(["a", "b", "c", "d"]) fails WrongKeySize { parts: 4, levels: 3 }
+}
+
+test "a branch vanishes with its last entry" {
+  var sales = sample_sales()
+  sales.remove(["south", "bath", "jam"])
+  sales.remove(["north", "york", "tea"])
+  expect sales.children([]) == [("north", 2)] and sales.children(["north"]) == [("leeds", 2)]
+}
+
+test "entries come a branch at a time, in the order that the branches were added" {
+  var grid = LevelMap<Int, Text>.new(["row", "column"])
+  grid.put([2, 1], "a")
+  grid.put([1, 1], "b")
+  grid.put([2, 0], "c")
+  expect grid.entries().map(entry => entry.key) == [[2, 1], [2, 0], [1, 1]]
+
+  var visited = List<Entry<Int, Text>>()
+  grid.each((key, value) => visited.push(Entry { key, value }))
+  expect visited == grid.entries()
+}
+
+data Found { store: Text }
+
+test "each stops at its closure's first failure" {
+  expect sample_sales()
+    .each((key, sold) => if sold < 5 { fail Found { store: key[1] } }) fails Found {
+      store: "leeds",
+    }
+}
+
+test "maps with the same entries are equal, however they came about" {
+  var sales = sample_sales()
+  sales.put(["west", "truro", "tea"], 1)
+  expect sales != sample_sales()
+  sales.remove(["west", "truro", "tea"])
+  sales.remove(["north", "leeds", "tea"])
+  sales.put(["north", "leeds", "tea"], 5)
+  expect sales == sample_sales()
+  expect LevelMap<Int, Int>.new(["a", "b"]) != LevelMap<Int, Int>.new(["b", "a"])
+}

@@ -1,0 +1,97 @@
+// Goes through a tree's entries.
+
+part of tree
+
+pub data Entry<K, V> { key: List<K>, value: V }
+
+// Visits the entries in the order that `entries` lists them, with `path` in front of each key.
+pub fn Tree.each<K, V, E>(self, edit path: List<K>, visit: fn([K], V) fails E) fails E {
+  if @value is some(value) { visit(path, value) }
+  for part, child in @children {
+    path.push(part)
+    child.each(edit path, visit)
+    _ = path.pop()
+  }
+}
+
+// Returns every entry once, a branch at a time.
+pub fn Tree.entries(self) -> List<Entry<K, V>> {
+  claim result.size == @count
+  claim every entry in result { identical(@at(entry.key), some(entry.value)) }
+  claim every key: List<K> {
+    result.count(entry => entry.key == key) == if @at(key) is none { 0 } else { 1 }
+  }
+
+  claim every prefix: List<K> { count_under(result, prefix) == @count_at(prefix) }
+
+  var entries = List<Entry<K, V>>(), path = List<K>()
+  entries.reserve(@count)
+  @list_entries(edit path, edit entries)
+  entries
+}
+
+// The number of these entries whose keys start with a prefix.
+pub spec fn count_under<K: Key, V>(entries: [Entry<K, V>], prefix: [K]) -> Int {
+  entries.count(entry => prefix.is_prefix_of(entry.key))
+}
+
+// Adds the tree's entries to the list, with `path` in front of each key. It doesn't call `each`,
+// because a proof can't follow a closure through a recursion.
+fn Tree.list_entries(self, edit path: List<K>, edit entries: List<Entry<K, V>>) {
+  claim terminates
+  claim path == old path
+  claim entries.size == old entries.size + @count
+  claim identical(entries[..old entries.size], old entries)
+  claim every i in old entries.size..entries.size { @holds_below(path, entries[i]) }
+  claim every key: List<K> {
+    entries.count(entry => entry.key == key) - (old entries).count(entry => entry.key == key)
+      == if @at_below(path, key) is none { 0 } else { 1 }
+  }
+
+  claim every prefix: List<K> {
+    count_under(entries, prefix) - count_under(old entries, prefix) == @count_below(path, prefix)
+  }
+
+  if @value is some(value) { entries.push(Entry { key: path, value }) }
+  for part, child in @children {
+    invariant path == old path
+    invariant entries.size >= old entries.size
+    invariant entries.size + _rest.entry_list().sum(rest => rest.value.count)
+      == old entries.size + @count
+    invariant identical(entries[..old entries.size], old entries)
+    invariant every i in old entries.size..entries.size { @holds_below(path, entries[i]) }
+    invariant every key: List<K> {
+      is_to_come = key.size > path.size and _rest.has(key[path.size])
+      entries.count(entry => entry.key == key) - (old entries).count(entry => entry.key == key)
+        == if is_to_come or @at_below(path, key) is none { 0 } else { 1 }
+    }
+
+    invariant every prefix: List<K> {
+      added = count_under(entries, prefix) - count_under(old entries, prefix)
+      is_to_come = prefix.size > path.size and _rest.has(prefix[path.size])
+      if prefix.is_prefix_of(path) {
+        added == entries.size - old entries.size
+      } else {
+        added == if is_to_come { 0 } else { @count_below(path, prefix) }
+      }
+    }
+
+    path.push(part)
+    child.list_entries(edit path, edit entries)
+    _ = path.pop()
+  }
+}
+
+// The next three speak of whole keys, for a tree that's the branch at `path` of a larger one.
+spec fn Tree.at_below(self, path: [K], key: [K]) -> V? {
+  if path.is_prefix_of(key) { @at(key[path.size..]) } else { none }
+}
+
+spec fn Tree.holds_below(self, path: [K], entry: Entry<K, V>) -> Bool {
+  identical(@at_below(path, entry.key), some(entry.value))
+}
+
+spec fn Tree.count_below(self, path: [K], prefix: [K]) -> Int {
+  if prefix.is_prefix_of(path) { return @count }
+  if path.is_prefix_of(prefix) { @count_at(prefix[path.size..]) } else { 0 }
+}
