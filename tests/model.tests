@@ -1,0 +1,25 @@
+// A plain version of a LevelMap, written from the spec. It has no tree and no counts: it's a list
+// of rows, and each row names the level of each part. It calls nothing in the package.
+
+pub data Row { parts: Map<Text, Int>, value: Text }
+pub data Model { levels: List<Text>, rows: List<Row> = [] }
+
+pub fn Model.key_of(self, row: Row) -> List<Int> { @levels.map(level => row.parts[level]) }
+
+pub fn Model.keys(self) -> List<List<Int>> { @rows.map(row => @key_of(row)) }
+
+pub fn Model.get(self, key: [Int]) -> Text? { @rows.first_where(row => @key_of(row) == key)?.value }
+
+pub fn Model.remove(edit self, key: [Int]) -> Text? { @rows.remove(try @keys().find(key)).value }
+
+pub fn Model.put(edit self, key: [Int], value: Str) -> Text? {
+  previous = @remove(key)
+  var parts = Map<Text, Int>()
+  for at, level in @levels { parts[level] = key[at] }
+  @rows.push(Row { parts, value })
+  previous
+}
+
+pub fn Model.count(self, prefix: [Int]) -> Size {
+  @keys().count(key => key[..prefix.size] == prefix)
+}

@@ -1,0 +1,70 @@
+// Takes generated steps in a LevelMap and in the model, and compares the two after each. Every
+// value is a different text, so one that's lost, doubled or combined the wrong way round shows.
+import levelmap { LevelMap }
+import ./model { Model }
+
+type Subject = LevelMap<Int, Text>
+
+// With so few parts, steps often meet at the same key.
+const all_parts = [0, 1, 2]
+const max_levels = 4
+
+type Part = Int where 0 <= it <= 2
+type Depth = Int where 0 <= it <= max_levels
+
+// A step uses as many of these parts as it needs.
+type Parts = [Part; max_levels]
+
+type Step = put(Parts) | remove(Parts)
+
+test "a LevelMap agrees with a list of rows" (depth: Depth, start: List<Parts>, steps: List<Step>) {
+  levels = List.filled_by(depth, at => "level {at}")
+  var map = Subject.new(levels), model = Model { levels }
+  for number, parts in start {
+    take_step(edit map, edit model, :put(parts), "start {number}")
+  }
+
+  for number, step in steps {
+    take_step(edit map, edit model, step, "step {number}")
+    expect_same(map, model)
+  }
+}
+
+// `fresh` is a text that no earlier step has used.
+fn take_step(edit map: Subject, edit model: Model, step: Step, fresh: Str) {
+  match step {
+    :put(parts) => {
+      key = key_for(model, parts)
+      expect map.put(key, fresh) == model.put(key, fresh)
+    }
+    :remove(parts) => {
+      key = key_for(model, parts)
+      expect map.remove(key) == model.remove(key)
+    }
+  }
+}
+
+fn key_for(model: Model, parts: Parts) -> List<Int> {
+  List.filled_by(model.levels.size, at => Int(parts[at]))
+}
+
+fn expect_same(map: Subject, model: Model) {
+  expect map.levels == model.levels and map.size() == model.rows.size
+  expect map.entries().map(entry => (entry.key, entry.value)).sorted()
+    == model.rows.map(row => (model.key_of(row), row.value)).sorted()
+  expect_same_branch(map, model, [])
+}
+
+// The map has just the branches that the model has rows under, each with the right count.
+fn expect_same_branch(map: Subject, model: Model, prefix: List<Int>) {
+  expect map.count(prefix) == model.count(prefix)
+  if prefix.size == model.levels.size {
+    expect map.get(prefix) == model.get(prefix) and map.children(prefix) == []
+    return
+  }
+
+  children =
+    all_parts.map(part => (part, model.count(prefix + [part]))).filter(((_, count)) => count > 0)
+  expect map.children(prefix).sorted() == children
+  for (part, _) in children { expect_same_branch(map, model, prefix + [part]) }
+}
