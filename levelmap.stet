@@ -130,6 +130,36 @@ pub fn LevelMap.each<K, V, E>(self, visit: fn([K], V) fails E) fails E {
   @root.each(edit path, visit)
 }
 
+// Changes the value at a key in place. If there's none, `change` starts from `initial`, and the
+// entry is only added if it succeeds. A change to an existing value isn't undone by a failure.
+pub fn LevelMap.update<K, V, E>(edit self, key: [K], take initial: V, change: fn(edit V) fails E)
+    fails WrongKeySize | E {
+  @check_key(key)
+  if @root.change_at(key, change) { return }
+  change(edit initial)
+  @root.put(key, initial)
+}
+
+// Returns a map of the values that `convert` gives, leaving out the entries where it gives none.
+pub fn LevelMap.filter_map<K, V, U: Copy + Owned, E>(
+  self,
+  convert: fn([K], V) -> U? fails E,
+) -> LevelMap<K, U> fails E {
+  var path = List<K>()
+  LevelMap { levels: @levels, root: @root.filter_map(edit path, convert) }
+}
+
+pub fn LevelMap.map<K, V, U: Copy + Owned, E>(
+  self,
+  convert: fn([K], V) -> U fails E,
+) -> LevelMap<K, U> fails E {
+  @filter_map((key, value) => some(convert(key, value)))
+}
+
+pub fn LevelMap.filter<K, V, E>(self, keep: fn([K], V) -> Bool fails E) -> LevelMap<K, V> fails E {
+  @filter_map((key, value) => if keep(key, value) { some(value) } else { none })
+}
+
 fn LevelMap.check_prefix(self, prefix: [K]) fails WrongKeySize {
   if prefix.size > @levels.size {
     fail WrongKeySize { parts: prefix.size, levels: @levels.size }

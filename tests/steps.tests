@@ -15,7 +15,7 @@ type Depth = Int where 0 <= it <= max_levels
 // A step uses as many of these parts as it needs.
 type Parts = [Part; max_levels]
 
-type Step = put(Parts) | remove(Parts)
+type Step = put(Parts) | remove(Parts) | update(Parts) | drop_keys_with(Part)
 
 test "a LevelMap agrees with a list of rows" (depth: Depth, start: List<Parts>, steps: List<Step>) {
   levels = List.filled_by(depth, at => "level {at}")
@@ -40,6 +40,15 @@ fn take_step(edit map: Subject, edit model: Model, step: Step, fresh: Str) {
     :remove(parts) => {
       key = key_for(model, parts)
       expect map.remove(key) == model.remove(key)
+    }
+    :update(parts) => {
+      key = key_for(model, parts)
+      map.update(key, "new", value => value.add(fresh))
+      _ = model.put(key, "{model.get(key) else "new"}{fresh}")
+    }
+    :drop_keys_with(part) => {
+      map = map.filter((key, _) => not key.has(part))
+      model.rows.retain(row => not row.parts.values().has(part))
     }
   }
 }

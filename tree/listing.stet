@@ -14,6 +14,30 @@ pub fn Tree.each<K, V, E>(self, edit path: List<K>, visit: fn([K], V) fails E) f
   }
 }
 
+// Returns a tree of the values that `convert` gives, which sees `path` in front of each key.
+pub fn Tree.filter_map<K, V, U: Copy + Owned, E>(
+  self,
+  edit path: List<K>,
+  convert: fn([K], V) -> U? fails E,
+) -> Tree<K, U> fails E {
+  claim every depth: Size {
+    if succeeds and @has_depth(depth) { result.has_depth(depth) }
+  }
+
+  var converted = Tree<K, U>.of(if @value is some(value) { convert(path, value) } else { none })
+  for part, child in @children {
+    invariant every depth: Size {
+      if @has_depth(depth) { converted.has_depth(depth) }
+    }
+
+    path.push(part)
+    converted.attach(part, child.filter_map(edit path, convert))
+    _ = path.pop()
+  }
+
+  converted
+}
+
 // Returns every entry once, a branch at a time.
 pub fn Tree.entries(self) -> List<Entry<K, V>> {
   claim result.size == @count

@@ -19,6 +19,11 @@ Tree is Equal
 
 pub fn Tree.new() -> Tree<K, V> { Tree { value: none, children: Map(), count: 0 } }
 
+// A tree with no branches.
+fn Tree.of(take value: V?) -> Tree<K, V> {
+  Tree { count: if value is none { 0 } else { 1 }, value, children: Map() }
+}
+
 // The value at a key. The claims below describe each change in terms of this.
 pub spec fn Tree.at(self, key: [K]) -> V? {
   if key.is_empty() { return @value }
@@ -32,7 +37,8 @@ pub spec fn Tree.has_depth(self, depth: Int) -> Bool {
     every key: List<K> { @at(key) is none or key.size == depth }
   }
 
-  (@value is none or depth == 0) and every _, child in @children { child.has_depth(depth - 1) }
+  (@value is none or depth == 0)
+    and every _, child in @children { depth > 0 and child.has_depth(depth - 1) }
 }
 
 pub fn Tree.get(self, key: [K]) -> read V? {
@@ -88,6 +94,31 @@ pub fn Tree.remove(edit self, key: [K]) -> ignorable V? {
 
   if removed is not none { @count -= 1 }
   removed
+}
+
+// Changes the value at a key in place, and returns whether there was one.
+pub fn Tree.change_at<K, V, E>(edit self, key: [K], change: fn(edit V) fails E) -> Bool fails E {
+  claim terminates
+  claim @count == old @count
+  claim if (old self).has_depth(key.size) { @has_depth(key.size) }
+
+  if key.is_empty() {
+    edit value = @value else return false
+    change(edit value)
+    return true
+  }
+
+  edit child = @children.get(key[0]) else return false
+  child.change_at(key[1..], change)
+}
+
+// Adds a branch under a part that has none yet, unless that branch is empty.
+fn Tree.attach(edit self, take part: K, take child: Tree<K, V>) {
+  proved require not @children.has(part)
+
+  if child.count == 0 { return }
+  @count += child.count
+  @children.put(part, child)
 }
 
 // The count that's kept for the branch at a prefix, or 0 if there's no such branch.
