@@ -3,7 +3,12 @@
 
 pub module
 
-import ./levels as naming { are_distinct, check_distinct }
+part parts/reshaping
+
+import ./levels as naming {
+  are_distinct, check_distinct, check_none_missing, is_reordering, parts_at, pick, position_of,
+  positions_of,
+}
 import ./tree/tree { Tree }
 
 // Values of type V, under keys that have one K for each level. A map with no levels has room for
@@ -46,6 +51,9 @@ pub fn LevelMap.new(levels: [Text]) -> LevelMap<K, V> fails LevelError {
 // What `get` returns, for use in claims. It's none for a key of the wrong size.
 pub spec fn LevelMap.at(self, key: [K]) -> V? { @root.at(key) }
 
+// Whether a key has one part for each level, for use in claims.
+pub spec fn LevelMap.fits(self, key: [K]) -> Bool { key.size == @levels.size }
+
 // The number of entries.
 pub fn LevelMap.size(self) -> Size { @root.count }
 
@@ -53,7 +61,7 @@ pub fn LevelMap.is_empty(self) -> Bool { @root.count == 0 }
 
 pub fn LevelMap.get(self, key: [K]) -> read V? fails WrongKeySize {
   from self
-  claim fails == (key.size != @levels.size)
+  claim succeeds == @fits(key)
   claim if succeeds { identical(result, @at(key)) }
 
   @check_key(key)
@@ -64,7 +72,7 @@ pub fn LevelMap.has(self, key: [K]) -> Bool fails WrongKeySize { @get(key) is no
 
 // Adds or replaces an entry, and returns the value that it replaced.
 pub fn LevelMap.put(edit self, key: [K], take value: V) -> ignorable V? fails WrongKeySize {
-  claim fails == (key.size != @levels.size)
+  claim succeeds == @fits(key)
   claim if fails { identical(self, old self) } else { identical(result, (old self).at(key)) }
   claim if succeeds {
     every other: List<K> {
@@ -78,7 +86,7 @@ pub fn LevelMap.put(edit self, key: [K], take value: V) -> ignorable V? fails Wr
 
 // Removes an entry, along with any branches that it leaves empty, and returns its value.
 pub fn LevelMap.remove(edit self, key: [K]) -> ignorable V? fails WrongKeySize {
-  claim fails == (key.size != @levels.size)
+  claim succeeds == @fits(key)
   claim if fails { identical(self, old self) } else { identical(result, (old self).at(key)) }
   claim if succeeds {
     every other: List<K> {

@@ -8,3 +8,8 @@ pub fn sample_sales() -> LevelMap<Text, Int> {
   sales.put(["south", "bath", "jam"], 4)
   sales
 }
+
+// The entries in their order, each written like "north/leeds/tea 5".
+pub fn lines<V: Copy + Owned + Shown>(map: LevelMap<Text, V>) -> List<Text> {
+  map.entries().map(entry => "{entry.key.join("/")} {entry.value}")
+}

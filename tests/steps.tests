@@ -1,6 +1,7 @@
 // Takes generated steps in a LevelMap and in the model, and compares the two after each. Every
 // value is a different text, so one that's lost, doubled or combined the wrong way round shows.
 import levelmap { LevelMap }
+import random
 import ./model { Model }
 
 type Subject = LevelMap<Int, Text>
@@ -15,7 +16,7 @@ type Depth = Int where 0 <= it <= max_levels
 // A step uses as many of these parts as it needs.
 type Parts = [Part; max_levels]
 
-type Step = put(Parts) | remove(Parts) | update(Parts) | drop_keys_with(Part)
+type Step = put(Parts) | remove(Parts) | update(Parts) | drop_keys_with(Part) | reorder(u8)
 
 test "a LevelMap agrees with a list of rows" (depth: Depth, start: List<Parts>, steps: List<Step>) {
   levels = List.filled_by(depth, at => "level {at}")
@@ -50,11 +51,23 @@ fn take_step(edit map: Subject, edit model: Model, step: Step, fresh: Str) {
       map = map.filter((key, _) => not key.has(part))
       model.rows.retain(row => not row.parts.values().has(part))
     }
+    :reorder(seed) => {
+      reordered = map.reordered(shuffled(model.levels, seed))
+      expect reordered.reordered(model.levels) == map
+      map = reordered
+      model.levels = shuffled(model.levels, seed)
+    }
   }
 }
 
 fn key_for(model: Model, parts: Parts) -> List<Int> {
   List.filled_by(model.levels.size, at => Int(parts[at]))
+}
+
+fn shuffled<T: Copy + Owned>(take items: List<T>, seed: u8) -> List<T> {
+  var rng = random.new(seed)
+  rng.shuffle(edit items)
+  items
 }
 
 fn expect_same(map: Subject, model: Model) {

@@ -1,0 +1,24 @@
+// Rules about several calls, each proved on a function that makes those calls. The package's users
+// can't import this file.
+import ./levelmap { LevelMap }
+import ./levels { is_reordering, parts_at, reordering_is_undone }
+
+// Reordering the levels and putting them back restores the same entries.
+pub fn reorder_and_restore(map: LevelMap<Text, Int>, order: [Text]) -> LevelMap<Text, Int> {
+  claim succeeds == is_reordering(order, map.levels)
+  claim if succeeds { result.levels == map.levels }
+  claim if succeeds {
+    every key: List<Text> { result.at(key) == map.at(key) }
+  }
+
+  reordered = map.reordered(order)
+  restored = reordered.reordered(map.levels)
+  prove every key: List<Text> {
+    if map.fits(key) { restored.at(key) == map.at(key) }
+  } by {
+    reordering_is_undone(map.levels, key, order)
+    prove reordered.at(parts_at(map.levels, key, order)) == map.at(key)
+  }
+
+  restored
+}
