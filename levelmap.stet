@@ -3,11 +3,14 @@
 
 pub module
 
-part parts/reshaping
+part parts/reshaping, parts/slicing
 
 import ./levels as naming {
   are_distinct, check_distinct, check_none_missing, is_reordering, parts_at, pick, position_of,
   positions_of,
+}
+import ./selections {
+  free_levels, is_fixed, is_selection, pattern_of, selection_is_pattern, selects,
 }
 import ./tree/tree { Tree }
 

@@ -23,3 +23,20 @@ pub fn Model.put(edit self, key: [Int], value: Str) -> Text? {
 pub fn Model.count(self, prefix: [Int]) -> Size {
   @keys().count(key => key[..prefix.size] == prefix)
 }
+
+pub fn Model.cut(edit self, selection: [(Text, Int)]) -> Model {
+  var slice = Model { levels: @levels, rows: @rows.filter(row => row.is_in(selection)) }
+  @rows.retain(row => not row.is_in(selection))
+  for (level, _) in selection { slice.forget_level(level) }
+  slice
+}
+
+fn Row.is_in(self, selection: [(Text, Int)]) -> Bool {
+  selection.all(((level, part)) => @parts[level] == part)
+}
+
+// This may leave several rows with the same key.
+pub fn Model.forget_level(edit self, level: Str) {
+  @levels.retain(other => other != level)
+  for edit row in @rows { row.parts.swap_remove(level) }
+}

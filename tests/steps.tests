@@ -16,7 +16,16 @@ type Depth = Int where 0 <= it <= max_levels
 // A step uses as many of these parts as it needs.
 type Parts = [Part; max_levels]
 
-type Step = put(Parts) | remove(Parts) | update(Parts) | drop_keys_with(Part) | reorder(u8)
+// For each level, the part that a selection fixes there, if any.
+type Choices = [Part?; max_levels]
+
+type Step =
+  | put(Parts)
+  | remove(Parts)
+  | update(Parts)
+  | drop_keys_with(Part)
+  | reorder(u8)
+  | cut(Choices)
 
 test "a LevelMap agrees with a list of rows" (depth: Depth, start: List<Parts>, steps: List<Step>) {
   levels = List.filled_by(depth, at => "level {at}")
@@ -57,11 +66,27 @@ fn take_step(edit map: Subject, edit model: Model, step: Step, fresh: Str) {
       map = reordered
       model.levels = shuffled(model.levels, seed)
     }
+    :cut(choices) => {
+      selection = selection_for(model, choices)
+      expected = model.cut(selection)
+      expect_same(map.slice(selection), expected)
+      expect_same(map.cut(selection), expected)
+    }
   }
 }
 
 fn key_for(model: Model, parts: Parts) -> List<Int> {
   List.filled_by(model.levels.size, at => Int(parts[at]))
+}
+
+// It's reversed, since a selection needn't follow the order of the levels.
+fn selection_for(model: Model, choices: Choices) -> List<(Text, Int)> {
+  var selection = List<(Text, Int)>()
+  for at, level in reverse model.levels {
+    if choices[at] is some(part) { selection.push((level, part)) }
+  }
+
+  selection
 }
 
 fn shuffled<T: Copy + Owned>(take items: List<T>, seed: u8) -> List<T> {

@@ -1,7 +1,7 @@
 // The nested maps behind a LevelMap. A tree knows the parts of a key only by their positions. It
 // knows nothing of the levels' names, or that its keys are all the same size.
 
-part listing
+part listing, selecting
 
 // A branch and all that's below it. `value` is the entry whose key ends here.
 pub type Tree<K: Key + Copy + Owned, V: Copy + Owned> {
@@ -26,6 +26,8 @@ fn Tree.of(take value: V?) -> Tree<K, V> {
 
 // The value at a key. The claims below describe each change in terms of this.
 pub spec fn Tree.at(self, key: [K]) -> V? {
+  claim result is none or @count > 0
+
   if key.is_empty() { return @value }
   child = try @children.get(key[0])
   child.at(key[1..])
@@ -115,6 +117,9 @@ pub fn Tree.change_at<K, V, E>(edit self, key: [K], change: fn(edit V) fails E) 
 // Adds a branch under a part that has none yet, unless that branch is empty.
 fn Tree.attach(edit self, take part: K, take child: Tree<K, V>) {
   proved require not @children.has(part)
+  claim every key: List<K> {
+    identical(@at(key), if key.first() == part { child.at(key[1..]) } else { (old self).at(key) })
+  }
 
   if child.count == 0 { return }
   @count += child.count

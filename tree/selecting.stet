@@ -1,0 +1,138 @@
+// Takes out the entries that match a pattern.
+//
+// A pattern has an item for each level: the part that a key must have there, or none if the level
+// is free. Below the last part that's fixed, branches are moved or copied whole.
+
+part of tree
+
+// Returns the entries that match, with only the free parts of their keys.
+pub fn Tree.slice(self, pattern: [K?]) -> Tree<K, V> {
+  proved require @has_depth(pattern.size)
+  claim terminates
+  claim is_slice(result, self, pattern)
+
+  if is_all_free(pattern) { return self }
+  if pattern[0] is some(part) {
+    child = @children.get(part) else return Tree.new()
+    return child.slice(pattern[1..])
+  }
+
+  var slice = Tree<K, V>.new()
+  for part, child in @children {
+    invariant slice.has_depth(free_count(pattern))
+    invariant every done, _ in slice.children { not _rest.has(done) }
+    invariant every key: List<K> {
+      if matches(key, pattern) {
+        identical(
+          slice.at(free_items(key, pattern)),
+          if _rest.has(key[0]) { none } else { @at(key) },
+        )
+      }
+    }
+
+    slice.attach(part, child.slice(pattern[1..]))
+  }
+
+  slice
+}
+
+// Removes the entries that match, and returns them as `slice` would.
+pub fn Tree.cut(edit self, pattern: [K?]) -> Tree<K, V> {
+  proved require @has_depth(pattern.size)
+  decreases (pattern.size, 0)
+  claim terminates
+  claim is_slice(result, old self, pattern)
+  claim @has_depth(pattern.size) and @count + result.count == old @count
+  claim every key: List<K> {
+    identical(@at(key), if matches(key, pattern) { none } else { (old self).at(key) })
+  }
+
+  if is_all_free(pattern) { return replace(edit self, Tree.new()) }
+
+  // allow(deep-input): it goes two calls deeper for each of the map's levels.
+  if pattern[0] is some(part) { return @cut_under(part, pattern[1..]) }
+
+  var slice = Tree<K, V>.new()
+  parts = @children.keys()
+  for done, part in parts {
+    invariant @has_depth(pattern.size) and slice.has_depth(free_count(pattern))
+    invariant @count + slice.count == old @count
+    invariant every attached, _ in slice.children { parts[..done].has(attached) }
+    invariant every key: List<K> {
+      is_moved = matches(key, pattern) and parts[..done].has(key[0])
+      identical(@at(key), if is_moved { none } else { (old self).at(key) })
+    }
+
+    invariant every key: List<K> {
+      if matches(key, pattern) {
+        is_moved = parts[..done].has(key[0])
+        identical(
+          slice.at(free_items(key, pattern)),
+          if is_moved { (old self).at(key) } else { none },
+        )
+      }
+    }
+
+    prove not parts[..done].has(part)
+    below = @cut_under(part, pattern[1..])
+    prove every key: List<K> {
+      if matches(key, pattern) and key[0] == part {
+        identical(below.at(free_items(key[1..], pattern[1..])), (old self).at(key))
+      }
+    }
+
+    slice.attach(part, below)
+  }
+
+  slice
+}
+
+// Cuts from one child, and drops that child if nothing is left of it.
+fn Tree.cut_under(edit self, part: K, pattern: [K?]) -> Tree<K, V> {
+  proved require @has_depth(pattern.size + 1)
+  decreases (pattern.size, 1)
+  claim result.has_depth(free_count(pattern))
+  claim @has_depth(pattern.size + 1) and @count + result.count == old @count
+  claim every key: List<K> {
+    if key.first() == part and matches(key[1..], pattern) {
+      @at(key) is none and identical(result.at(free_items(key[1..], pattern)), (old self).at(key))
+    } else {
+      identical(@at(key), (old self).at(key))
+    }
+  }
+
+  edit child = @children.get(part) else return Tree.new()
+  slice = child.cut(pattern)
+  if child.count == 0 { @children.swap_remove(part) }
+  @count -= slice.count
+  slice
+}
+
+fn is_all_free<K>(pattern: [K?]) -> Bool { pattern.all(part => part is none) }
+
+pub spec fn is_slice<K: Key + Copy + Owned, V: Copy + Owned>(
+  slice: Tree<K, V>,
+  whole: Tree<K, V>,
+  pattern: [K?],
+) -> Bool {
+  slice.has_depth(free_count(pattern)) and every key: List<K> {
+    if matches(key, pattern) { identical(slice.at(free_items(key, pattern)), whole.at(key)) }
+  }
+}
+
+pub spec fn matches<K: Key>(key: [K], pattern: [K?]) -> Bool {
+  key.size == pattern.size and every i, part in pattern { part is none or part == key[i] }
+}
+
+pub spec fn free_count<K>(pattern: [K?]) -> Int { pattern.count(part => part is none) }
+
+// The items that are at the pattern's free levels.
+pub spec fn free_items<T: Exact, K>(items: [T], pattern: [K?]) -> [T] {
+  require items.size == pattern.size
+  claim result.size == free_count(pattern)
+  claim if pattern.all(part => part is none) { identical(result, items) }
+
+  if pattern.is_empty() { return [] }
+  rest = free_items(items[1..], pattern[1..])
+  if pattern[0] is none { [items[0]] + rest } else { rest }
+}
