@@ -40,3 +40,17 @@ pub fn Model.forget_level(edit self, level: Str) {
   @levels.retain(other => other != level)
   for edit row in @rows { row.parts.swap_remove(level) }
 }
+
+// Adds a slice's rows after the others, even if their keys are taken.
+pub fn Model.append(edit self, selection: [(Text, Int)], take slice: Model) {
+  for edit row in slice.rows {
+    for (level, part) in selection { row.parts[level] = part }
+  }
+
+  @rows.append(slice.rows)
+}
+
+// The keys that more than one row has, in order.
+pub fn Model.collisions(self) -> List<List<Int>> {
+  Set.of(@keys().filter(key => @count(key) > 1)).keys().sorted()
+}

@@ -1,6 +1,6 @@
 // Takes generated steps in a LevelMap and in the model, and compares the two after each. Every
 // value is a different text, so one that's lost, doubled or combined the wrong way round shows.
-import levelmap { LevelMap }
+import levelmap { Collisions, LevelMap }
 import random
 import ./model { Model }
 
@@ -19,6 +19,9 @@ type Parts = [Part; max_levels]
 // For each level, the part that a selection fixes there, if any.
 type Choices = [Part?; max_levels]
 
+// A slice to graft. The seed chooses the order of its levels.
+data Slice { keys: List<Parts>, seed: u8 }
+
 type Step =
   | put(Parts)
   | remove(Parts)
@@ -26,6 +29,8 @@ type Step =
   | drop_keys_with(Part)
   | reorder(u8)
   | cut(Choices)
+  | cut_and_restore(Choices)
+  | graft(Choices, Slice)
 
 test "a LevelMap agrees with a list of rows" (depth: Depth, start: List<Parts>, steps: List<Step>) {
   levels = List.filled_by(depth, at => "level {at}")
@@ -72,6 +77,25 @@ fn take_step(edit map: Subject, edit model: Model, step: Step, fresh: Str) {
       expect_same(map.slice(selection), expected)
       expect_same(map.cut(selection), expected)
     }
+    :cut_and_restore(choices) => {
+      selection = selection_for(model, choices)
+      slice = map.cut(selection)
+      map.graft(selection, slice)
+    }
+    :graft(choices, plan) => {
+      selection = selection_for(model, choices)
+      (slice, model_slice) = slices_for(model, selection, plan, fresh)
+      var grafted = model
+      grafted.append(selection, model_slice)
+      keys = grafted.collisions()
+      map.graft(selection, slice) catch Collisions { keys: listed } {
+        expect not keys.is_empty() and listed.sorted() == keys
+        return
+      }
+
+      expect keys.is_empty()
+      model = grafted
+    }
   }
 }
 
@@ -87,6 +111,18 @@ fn selection_for(model: Model, choices: Choices) -> List<(Text, Int)> {
   }
 
   selection
+}
+
+fn slices_for(model: Model, selection: [(Text, Int)], plan: Slice, fresh: Str) -> (Subject, Model) {
+  fixed = selection.map(pair => pair.0)
+  levels = shuffled(model.levels.filter(level => not fixed.has(level)), plan.seed)
+  var slice = Subject.new(levels), model_slice = Model { levels }
+  for number, parts in plan.keys {
+    key = key_for(model_slice, parts)
+    expect slice.put(key, "{fresh}.{number}") == model_slice.put(key, "{fresh}.{number}")
+  }
+
+  (slice, model_slice)
 }
 
 fn shuffled<T: Copy + Owned>(take items: List<T>, seed: u8) -> List<T> {

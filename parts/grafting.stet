@@ -1,0 +1,99 @@
+// Puts a slice into a map. The selection says where, and the slice has to have all of the map's
+// other levels, in any order.
+
+part of levelmap
+
+// Entries would have been overwritten. This has each of their keys once.
+pub data Collisions<K> { keys: List<List<K>> }
+
+// Adds the slice's entries. If any of their keys is taken, it adds none and lists all of those
+// keys.
+pub fn LevelMap.graft(edit self, selection: [(Text, K)], take slice: LevelMap<K, V>)
+    fails LevelError | Collisions<K> {
+  spec before = old self
+
+  // No entry is ever overwritten or lost.
+  claim every key: List<K> {
+    before.at(key) is none or identical(@at(key), before.at(key))
+  }
+
+  claim if fails { identical(self, before) }
+  claim (fails LevelError) == not slice.fits_at(selection, @levels)
+  claim if succeeds {
+    every key: List<K> {
+      identical(@at(key), slice.lands_at(key, selection, @levels) else before.at(key))
+    }
+  }
+
+  // It's only refused for a collision if there is one, and then it lists each of them once.
+  claim if fails Collisions { keys } {
+    not keys.is_empty() and every key: List<K> {
+      collides = before.at(key) is not none and slice.lands_at(key, selection, @levels) is not none
+      keys.count_of(key) == if collides { 1 } else { 0 }
+    }
+  }
+
+  incoming = slice.placed_at(selection, @levels)
+  keys = shared_keys(incoming, @root)
+  if not keys.is_empty() { fail Collisions { keys } }
+  @root.put_all(incoming)
+}
+
+// Returns a slice's entries under the keys that they'd have in a map with these levels.
+fn LevelMap.placed_at(take self, selection: [(Text, K)], levels: [Text]) -> Tree<K, V>
+    fails LevelError {
+  proved require are_distinct(levels)
+  claim succeeds == @fits_at(selection, levels)
+  claim if succeeds { result.has_depth(levels.size) }
+  claim if succeeds {
+    every key: List<K> { identical(result.at(key), @lands_at(key, selection, levels)) }
+  }
+
+  pattern = pattern_of(selection, levels)
+  proof selection_is_pattern(selection, levels, pattern)
+  free = free_levels(selection, levels)
+  if @levels.first_where(level => not free.has(level)) is some(extra) {
+    fail if levels.has(extra) { LevelError.repeated(extra) } else { LevelError.unknown(extra) }
+  }
+
+  check_none_missing(@levels, free)
+  spec slice = self
+  ordered = if @levels == free { take self } else { @reordered(free) }
+  prove every key: List<K> {
+    if key.size == levels.size {
+      identical(
+        ordered.at(parts_at(levels, key, free)),
+        slice.at(parts_at(levels, key, slice.levels)),
+      )
+    }
+  } by {
+    prove parts_at(slice.levels, parts_at(levels, key, slice.levels), free)
+      == parts_at(levels, key, free)
+  }
+
+  ordered.root.placed_at(pattern)
+}
+
+fn shared_keys<K: Key + Copy + Owned, V: Copy + Owned>(
+  incoming: Tree<K, V>,
+  existing: Tree<K, V>,
+) -> List<List<K>> {
+  claim every key: List<K> {
+    result.count_of(key) == if incoming.at(key) is none or existing.at(key) is none { 0 } else { 1 }
+  }
+
+  incoming.overlap(existing).entries().map(entry => entry.key)
+}
+
+// Whether this slice and the selection have each of these levels once between them, and no others.
+pub spec fn LevelMap.fits_at(self, selection: [(Text, K)], levels: [Text]) -> Bool {
+  is_selection(selection, levels)
+    and is_reordering(levels.filter(level => not is_fixed(level, selection)), @levels)
+}
+
+// The value of this slice that a graft brings to a key, in a map with these levels.
+pub spec fn LevelMap.lands_at(self, key: [K], selection: [(Text, K)], levels: [Text]) -> V? {
+  require @fits_at(selection, levels)
+
+  if selects(selection, levels, key) { @at(parts_at(levels, key, @levels)) } else { none }
+}

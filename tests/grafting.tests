@@ -1,0 +1,48 @@
+import levelmap { Collisions, LevelMap }
+import ./samples { lines, sample_sales }
+
+test "a slice can be grafted under a new branch" {
+  var sales = sample_sales()
+  leeds = sales.slice([("region", "north"), ("store", "leeds")])
+  sales.graft([("store", "truro"), ("region", "west")], leeds)
+  expect sales.children([]) == [("north", 3), ("south", 1), ("west", 2)]
+  expect lines(sales.slice([("region", "west")])) == ["truro/tea 5", "truro/jam 2"]
+}
+
+test "a slice's levels are matched by name, whatever their order" {
+  var sales = sample_sales()
+  tea = sales.slice([("product", "tea")])
+  sales.graft([("product", "cocoa")], tea.swapped("region", "store"))
+  expect sales.slice([("product", "cocoa")]) == tea and sales.count(["north"]) == 5
+}
+
+test "a graft that would overwrite is refused whole, and lists every collision" {
+  var sales = sample_sales(), north = sales.slice([("region", "north")])
+  north.remove(["leeds", "jam"])
+  north.put(["hull", "tea"], 1)
+
+  // These collide even though their values are equal.
+  expect sales.graft([("region", "north")], north) fails Collisions {
+    keys: [["north", "leeds", "tea"], ["north", "york", "tea"]],
+  }
+
+  expect sales == sample_sales()
+}
+
+test "a slice and its selection have to cover each level once" {
+  var sales = sample_sales()
+  leeds = sales.slice([("region", "north"), ("store", "leeds")])
+  expect sales.graft([("region", "west")], leeds) fails :missing("store")
+  expect sales.graft([("region", "west"), ("shop", "truro")], leeds) fails :unknown("shop")
+  expect sales.graft([("region", "west")], sample_sales()) fails :repeated("region")
+
+  by_year = LevelMap<Text, Int>.new(["store", "product", "year"])
+  expect sales.graft([("region", "west")], by_year) fails :unknown("year")
+  expect sales == sample_sales()
+}
+
+test "grafting an empty slice adds no branch" {
+  var sales = sample_sales()
+  sales.graft([("region", "west")], LevelMap.new(["store", "product"]))
+  expect sales == sample_sales()
+}
