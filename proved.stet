@@ -1,6 +1,7 @@
 // Rules about several calls, each proved on a function that makes those calls. The package's users
 // can't import this file.
 import ./levelmap { LevelMap }
+import ./selections { is_selection }
 import ./levels { is_reordering, parts_at, reordering_is_undone }
 
 // Reordering the levels and putting them back restores the same entries.
@@ -21,4 +22,13 @@ pub fn reorder_and_restore(map: LevelMap<Text, Int>, order: [Text]) -> LevelMap<
   }
 
   restored
+}
+
+// A slice that's cut out can always be grafted back, and that restores the same entries.
+pub fn cut_and_restore(edit map: LevelMap<Text, Int>, selection: [(Text, Text)]) {
+  claim succeeds == is_selection(selection, map.levels)
+  claim every key: List<Text> { map.at(key) == (old map).at(key) }
+
+  slice = map.cut(selection)
+  map.graft(selection, slice)
 }

@@ -39,6 +39,62 @@ pub fn LevelMap.graft(edit self, selection: [(Text, K)], take slice: LevelMap<K,
   @root.put_all(incoming)
 }
 
+// Like `graft`, but a key that's taken gets `combine(existing, incoming)`. If `combine` fails, the
+// map is left as it was.
+pub fn LevelMap.graft_with<K, V, E>(
+  edit self,
+  selection: [(Text, K)],
+  take slice: LevelMap<K, V>,
+  combine: fn(take V, V) -> V fails E,
+) fails LevelError | E {
+  claim if fails { identical(self, old self) } else { slice.fits_at(selection, @levels) }
+  claim if succeeds {
+    every key: List<K> {
+      match ((old self).at(key), slice.lands_at(key, selection, @levels)) {
+        (some(existing), some(incoming)) => identical(@at(key), some(combine(existing, incoming)))
+        (existing, incoming) => identical(@at(key), existing else incoming)
+      }
+    }
+  }
+
+  // The values are combined outside the map, which doesn't change until they've all succeeded.
+  var incoming = slice.placed_at(selection, @levels)
+  spec placed = incoming
+  keys = shared_keys(incoming, @root)
+  for done, key in keys {
+    invariant incoming.has_depth(@levels.size)
+    invariant every other: List<K> {
+      if keys[..done].has(other) and @root.at(other) is some(a) and placed.at(other) is some(b) {
+        identical(incoming.at(other), some(combine(a, b)))
+      } else {
+        identical(incoming.at(other), placed.at(other))
+      }
+    }
+
+    prove keys.count_of(key) == 1 and not keys[..done].has(key)
+    existing = @root.get(key) else panic("a shared key is in the map")
+    value = incoming.get(key) else panic("a shared key is in the slice")
+    incoming.put(key, combine(existing, value))
+  }
+
+  @root.put_all(incoming)
+}
+
+// Moves a slice to another selection of the same levels, such as from one store to another. It's
+// refused as `graft` is. Unlike a cut that's followed by a graft, a refusal then removes nothing.
+pub fn LevelMap.move(edit self, source: [(Text, K)], target: [(Text, K)])
+    fails LevelError | Collisions<K> {
+  claim if fails { identical(self, old self) }
+
+  pattern = pattern_of(source, @levels)
+  if pattern == pattern_of(target, @levels) { return }
+
+  // The graft only succeeds if both fix the same levels, so the cut can't take what it added.
+  @graft(target, @slice(source))
+  proof selection_is_pattern(source, @levels, pattern)
+  _ = @root.cut(pattern)
+}
+
 // Returns a slice's entries under the keys that they'd have in a map with these levels.
 fn LevelMap.placed_at(take self, selection: [(Text, K)], levels: [Text]) -> Tree<K, V>
     fails LevelError {

@@ -46,3 +46,42 @@ test "grafting an empty slice adds no branch" {
   sales.graft([("region", "west")], LevelMap.new(["store", "product"]))
   expect sales == sample_sales()
 }
+
+test "a combining function gets the existing value and then the incoming one" {
+  var sales = sample_sales()
+  leeds = sales.slice([("store", "leeds")])
+  sales.graft_with([("store", "york")], leeds, (existing, incoming) => existing * 100 + incoming)
+  expect lines(sales.slice([("store", "york")])) == ["north/tea 705", "north/jam 2"]
+  expect sales.count(["north"]) == 4
+}
+
+data TooFew {}
+
+test "a combining function that fails partway changes nothing" {
+  var sales = sample_sales(), more = sample_sales()
+  more.put(["east", "ely", "tea"], 1)
+  expect sales.graft_with([], more, (a, b) => if a < 5 {
+    fail TooFew {}
+  } else {
+    a + b
+  }) fails TooFew {}
+
+  expect sales == sample_sales()
+}
+
+test "a move takes a slice from one branch to another" {
+  var sales = sample_sales()
+  sales.move([("region", "south")], [("region", "north")])
+  expect sales.children([]) == [("north", 4)] and sales.get(["north", "bath", "jam"]) == 4
+}
+
+test "a move that's refused, or goes nowhere, removes nothing" {
+  var sales = sample_sales()
+  expect sales.move([("store", "leeds")], [("store", "york")]) fails Collisions {
+    keys: [["north", "york", "tea"]],
+  }
+
+  expect sales.move([("store", "leeds")], [("region", "west")]) fails :repeated("region")
+  sales.move([("store", "leeds"), ("product", "tea")], [("product", "tea"), ("store", "leeds")])
+  expect lines(sales) == lines(sample_sales())
+}

@@ -54,3 +54,11 @@ pub fn Model.append(edit self, selection: [(Text, Int)], take slice: Model) {
 pub fn Model.collisions(self) -> List<List<Int>> {
   Set.of(@keys().filter(key => @count(key) > 1)).keys().sorted()
 }
+
+// Joins the rows that share a key, the earlier value first.
+pub fn Model.join_collisions(edit self) {
+  for row in replace(edit @rows, []) {
+    key = @key_of(row)
+    _ = @put(key, if @get(key) is some(earlier) { "{earlier}+{row.value}" } else { row.value })
+  }
+}

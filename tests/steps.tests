@@ -31,6 +31,8 @@ type Step =
   | cut(Choices)
   | cut_and_restore(Choices)
   | graft(Choices, Slice)
+  | graft_with(Choices, Slice)
+  | move(Choices, Parts)
 
 test "a LevelMap agrees with a list of rows" (depth: Depth, start: List<Parts>, steps: List<Step>) {
   levels = List.filled_by(depth, at => "level {at}")
@@ -85,16 +87,24 @@ fn take_step(edit map: Subject, edit model: Model, step: Step, fresh: Str) {
     :graft(choices, plan) => {
       selection = selection_for(model, choices)
       (slice, model_slice) = slices_for(model, selection, plan, fresh)
-      var grafted = model
+      var grafted = copy model
       grafted.append(selection, model_slice)
-      keys = grafted.collisions()
-      map.graft(selection, slice) catch Collisions { keys: listed } {
-        expect not keys.is_empty() and listed.sorted() == keys
-        return
-      }
-
-      expect keys.is_empty()
-      model = grafted
+      expect_unless_collides(edit model, grafted, () => map.graft(selection, slice))
+    }
+    :graft_with(choices, plan) => {
+      selection = selection_for(model, choices)
+      (slice, model_slice) = slices_for(model, selection, plan, fresh)
+      map.graft_with(selection, slice, (a, b) => "{a}+{b}")
+      model.append(selection, model_slice)
+      model.join_collisions()
+    }
+    :move(choices, parts) => {
+      source = selection_for(model, choices)
+      target = List.filled_by(source.size, at => (source[at].0, Int(parts[at])))
+      var moved = copy model
+      slice = moved.cut(source)
+      moved.append(target, slice)
+      expect_unless_collides(edit model, moved, () => map.move(source, target))
     }
   }
 }
@@ -129,6 +139,20 @@ fn shuffled<T: Copy + Owned>(take items: List<T>, seed: u8) -> List<T> {
   var rng = random.new(seed)
   rng.shuffle(edit items)
   items
+}
+
+// If rows of `next` collide, the change has to be refused with their keys. Otherwise it has to
+// succeed, and the model becomes `next`.
+fn expect_unless_collides<E>(edit model: Model, next: Model, change: fn() fails Collisions<Int> | E)
+    fails E {
+  expected = next.collisions()
+  change() catch Collisions { keys } {
+    expect not keys.is_empty() and keys.sorted() == expected
+    return
+  }
+
+  expect expected.is_empty()
+  model = next
 }
 
 fn expect_same(map: Subject, model: Model) {
