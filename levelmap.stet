@@ -171,6 +171,16 @@ pub fn LevelMap.filter<K, V, E>(self, keep: fn([K], V) -> Bool fails E) -> Level
   @filter_map((key, value) => if keep(key, value) { some(value) } else { none })
 }
 
+// Gives a level a name that no other level has.
+pub fn LevelMap.rename(edit self, level: Str, new_name: Str) fails LevelError {
+  claim if fails { identical(self, old self) }
+
+  var levels = @levels
+  levels[position_of(level, @levels)] = new_name
+  check_distinct(levels)
+  @levels = levels
+}
+
 fn LevelMap.check_prefix(self, prefix: [K]) fails WrongKeySize {
   if prefix.size > @levels.size {
     fail WrongKeySize { parts: prefix.size, levels: @levels.size }

@@ -1,4 +1,4 @@
-import levelmap { LevelMap }
+import levelmap { Collisions, LevelMap }
 import ./samples { lines, sample_sales }
 
 test "reordering moves each part with its level, and counts the new branches" {
@@ -26,4 +26,55 @@ test "swapping two levels leaves the others in place" {
 
 test "an empty map can be reordered" {
   expect LevelMap<Int, Int>.new(["a", "b"]).swapped("a", "b") == LevelMap<Int, Int>.new(["b", "a"])
+}
+
+test "a new level goes above the one that's named, or else at the bottom" {
+  by_size = sample_sales()
+    .with_level("size", (_, sold) => if sold < 5 { "small" } else { "large" }, above: "store")
+  expect by_size.levels == ["region", "size", "store", "product"]
+  expect by_size.children(["north"]) == [("large", 2), ("small", 1)]
+
+  by_code = sample_sales().with_level("code", (key, _) => key[2].upper_ascii())
+  expect by_code.get(["south", "bath", "jam", "JAM"]) == 4
+}
+
+test "a new level needs a new name, and a place that exists" {
+  expect sample_sales().with_level("store", (_, _) => "x") fails :repeated("store")
+  expect sample_sales().with_level("year", (_, _) => "x", above: "shop") fails :unknown("shop")
+}
+
+test "a level can only be removed if no entries would collide" {
+  sales = sample_sales()
+  expect lines(sales.without_level("region"))
+    == ["leeds/tea 5", "leeds/jam 2", "york/tea 7", "bath/jam 4"]
+  expect sales.without_level("store") fails Collisions { keys: [["north", "tea"]] }
+  expect sales.without_level("shop") fails :unknown("shop")
+}
+
+test "collapsing a level combines the values that meet, down to a single total" {
+  by_region = sample_sales().collapsed("store", (a, b) => a + b)
+  expect lines(by_region) == ["north/tea 12", "north/jam 2", "south/jam 4"]
+  expect by_region.collapsed("region", (a, b) => a + b).collapsed("product", max).get([]) == 12
+  expect by_region.collapsed("store", max) fails :unknown("store")
+}
+
+data Overflow {}
+
+test "a collapse passes on its combining function's failure" {
+  var sales = sample_sales()
+  sales.put(["north", "hull", "tea"], Int.max_value())
+  expect sales.collapsed(
+    "store",
+    (a, b) => a.checked_add(b) else fail Overflow {},
+  ) fails Overflow {}
+}
+
+test "a level can take any name that's free" {
+  var sales = sample_sales()
+  expect sales.rename("store", "region") fails :repeated("region")
+  expect sales.rename("shop", "outlet") fails :unknown("shop")
+  sales.rename("store", "store")
+  expect sales == sample_sales()
+  sales.rename("store", "shop")
+  expect sales.levels == ["region", "shop", "product"] and lines(sales) == lines(sample_sales())
 }

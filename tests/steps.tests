@@ -33,6 +33,9 @@ type Step =
   | graft(Choices, Slice)
   | graft_with(Choices, Slice)
   | move(Choices, Parts)
+  | add_level(Depth)
+  | remove_level(Depth)
+  | collapse(Depth)
 
 test "a LevelMap agrees with a list of rows" (depth: Depth, start: List<Parts>, steps: List<Step>) {
   levels = List.filled_by(depth, at => "level {at}")
@@ -105,6 +108,37 @@ fn take_step(edit map: Subject, edit model: Model, step: Step, fresh: Str) {
       slice = moved.cut(source)
       moved.append(target, slice)
       expect_unless_collides(edit model, moved, () => map.move(source, target))
+    }
+    :add_level(at) => {
+      if model.levels.size == max_levels { return }
+      deeper = map.with_level(
+        fresh,
+        (key, value) => (key.sum() + value.size) % 3,
+        above: model.levels.get(at),
+      )
+      expect deeper.without_level(fresh) == map
+      map = deeper
+      model.levels.insert(min(at, model.levels.size), fresh)
+      for edit row in model.rows {
+        row.parts[fresh] = (row.parts.values().sum() + row.value.size) % 3
+      }
+    }
+    :remove_level(at) => {
+      level = model.levels.get(at) else return
+      var shallower = copy model
+      shallower.forget_level(level)
+      expect_unless_collides(edit model, shallower, () => map = map.without_level(level))
+    }
+    :collapse(at) => {
+      level = model.levels.get(at) else return
+
+      // Values are combined in the order that the map lists them, which the model doesn't track.
+      order = map.entries().map(entry => entry.key)
+      model.rows =
+        model.rows.sorted_by(row => order.find(model.key_of(row)) else panic("a row is missing"))
+      map = map.collapsed(level, (a, b) => "{a}+{b}")
+      model.forget_level(level)
+      model.join_collisions()
     }
   }
 }
