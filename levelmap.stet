@@ -3,7 +3,7 @@
 
 pub module
 
-part parts/grafting, parts/reshaping, parts/slicing
+part parts/grafting, parts/lining_up, parts/reshaping, parts/slicing
 
 import ./levels as naming {
   are_distinct, check_distinct, check_none_missing, is_reordering, parts_at, pick, position_of,

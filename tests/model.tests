@@ -62,3 +62,8 @@ pub fn Model.join_collisions(edit self) {
     _ = @put(key, if @get(key) is some(earlier) { "{earlier}+{row.value}" } else { row.value })
   }
 }
+
+// Whether a deeper row has this row's part at each of this row's levels.
+pub fn Row.is_partner_of(self, deep: Row) -> Bool {
+  @parts.all((level, part) => deep.parts[level] == part)
+}

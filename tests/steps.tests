@@ -19,7 +19,7 @@ type Parts = [Part; max_levels]
 // For each level, the part that a selection fixes there, if any.
 type Choices = [Part?; max_levels]
 
-// A slice to graft. The seed chooses the order of its levels.
+// A slice to graft or line up. The seed chooses the order of its levels.
 data Slice { keys: List<Parts>, seed: u8 }
 
 type Step =
@@ -36,6 +36,7 @@ type Step =
   | add_level(Depth)
   | remove_level(Depth)
   | collapse(Depth)
+  | line_up(Choices, Slice)
 
 test "a LevelMap agrees with a list of rows" (depth: Depth, start: List<Parts>, steps: List<Step>) {
   levels = List.filled_by(depth, at => "level {at}")
@@ -140,6 +141,10 @@ fn take_step(edit map: Subject, edit model: Model, step: Step, fresh: Str) {
       model.forget_level(level)
       model.join_collisions()
     }
+    :line_up(choices, plan) => {
+      (shallow, model_shallow) = slices_for(model, selection_for(model, choices), plan, fresh)
+      expect_lined_up(map, model, shallow, model_shallow)
+    }
   }
 }
 
@@ -187,6 +192,18 @@ fn expect_unless_collides<E>(edit model: Model, next: Model, change: fn() fails 
 
   expect expected.is_empty()
   model = next
+}
+
+fn expect_lined_up(deep: Subject, model: Model, shallow: Subject, model_shallow: Model) {
+  var paired = copy model, unmatched = copy model_shallow
+  for edit row in paired.rows {
+    partner = model_shallow.rows.first_where(other => other.is_partner_of(row))
+    row.value = "{row.value}&{partner?.value else "nothing"}"
+  }
+
+  unmatched.rows.retain(other => not model.rows.any(row => other.is_partner_of(row)))
+  expect_same(deep.line_up(shallow, (value, partner) => "{value}&{partner else "nothing"}"), paired)
+  expect_same(shallow.unmatched_in(deep), unmatched)
 }
 
 fn expect_same(map: Subject, model: Model) {

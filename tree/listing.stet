@@ -26,6 +26,7 @@ pub fn Tree.filter_map<K, V, U: Copy + Owned, E>(
 
   var converted = Tree<K, U>.of(if @value is some(value) { convert(path, value) } else { none })
   for part, child in @children {
+    invariant every done, _ in converted.children { not _rest.has(done) }
     invariant every depth: Size {
       if @has_depth(depth) { converted.has_depth(depth) }
     }

@@ -117,6 +117,12 @@ pub fn Tree.change_at<K, V, E>(edit self, key: [K], change: fn(edit V) fails E) 
 // Adds a branch under a part that has none yet, unless that branch is empty.
 fn Tree.attach(edit self, take part: K, take child: Tree<K, V>) {
   proved require not @children.has(part)
+  claim every depth: Size {
+    if depth > 0 and (old self).has_depth(depth) and child.has_depth(depth - 1) {
+      @has_depth(depth)
+    }
+  }
+
   claim every key: List<K> {
     identical(@at(key), if key.first() == part { child.at(key[1..]) } else { (old self).at(key) })
   }

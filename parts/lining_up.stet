@@ -1,0 +1,25 @@
+// Lines up a shallow map against a deeper one, such as prices by product against sales by store and
+// product. The deeper map has to have each of the shallow one's levels, anywhere and in any order.
+// Two entries are partners if their keys agree at those levels.
+
+part of levelmap
+
+// Returns a map with this one's keys, and `pair(value, partner)` for each value. The partner is
+// none where the shallow map has no entry, so `pair` decides whether that's a failure.
+pub fn LevelMap.line_up<K, V, W: Copy + Owned, U: Copy + Owned, E>(
+  self,
+  shallow: LevelMap<K, W>,
+  pair: fn(V, read W?) -> U fails E,
+) -> LevelMap<K, U> fails LevelError | E {
+  positions = positions_of(shallow.levels, @levels)
+  @map((key, value) => pair(value, shallow.root.get(pick(key, positions))))
+}
+
+// Returns the entries of this map that `deep.line_up` wouldn't use, since they have no partner.
+pub fn LevelMap.unmatched_in<K, V, W: Copy + Owned>(self, deep: LevelMap<K, W>) -> LevelMap<K, V>
+    fails LevelError {
+  positions = positions_of(@levels, deep.levels)
+  var matched = Set<List<K>>()
+  deep.each((key, _) => { matched.add(pick(key, positions)) })
+  @filter((key, _) => not matched.has(key))
+}

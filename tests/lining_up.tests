@@ -1,0 +1,44 @@
+import levelmap { LevelMap }
+import ./samples { lines, sample_sales }
+
+// Its levels are in the opposite order to those of the sales. The south has no price for jam.
+fn sample_prices() -> LevelMap<Text, Text> {
+  var prices = LevelMap<Text, Text>.new(["product", "region"])
+  prices.put(["tea", "north"], "3.00")
+  prices.put(["tea", "south"], "3.50")
+  prices.put(["jam", "north"], "2.00")
+  prices
+}
+
+test "each entry meets the shallow entry that agrees with it by level name" {
+  priced = sample_sales().line_up(sample_prices(), (sold, price) => "{sold} at {price else "?"}")
+  expect priced.levels == sample_sales().levels
+  expect lines(priced) == [
+    "north/leeds/tea 5 at 3.00",
+    "north/leeds/jam 2 at 2.00",
+    "north/york/tea 7 at 3.00",
+    "south/bath/jam 4 at ?",
+  ]
+}
+
+data NoPrice {}
+
+test "the caller can treat a missing partner as a failure" {
+  expect sample_sales()
+    .line_up(sample_prices(), (_, price) => copy (price else fail NoPrice {})) fails NoPrice {}
+}
+
+test "the shallow entries that have no partner can be listed" {
+  expect lines(sample_prices().unmatched_in(sample_sales())) == ["tea/south 3.50"]
+}
+
+test "the deeper map has to have every level of the shallow one" {
+  expect sample_prices().line_up(sample_sales(), (_, _) => 0) fails :unknown("store")
+  expect sample_sales().unmatched_in(sample_prices()) fails :unknown("store")
+}
+
+test "a map can be lined up against its own totals" {
+  sales = sample_sales()
+  totals = sales.collapsed("product", (a, b) => a + b)
+  expect sales.line_up(totals, (_, total) => total else 0).get(["north", "leeds", "jam"]) == 7
+}
