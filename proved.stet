@@ -32,3 +32,29 @@ pub fn cut_and_restore(edit map: LevelMap<Text, Int>, selection: [(Text, Text)])
   slice = map.cut(selection)
   map.graft(selection, slice)
 }
+
+// Adding a level and removing it again leaves as many entries as there were.
+pub fn add_and_remove_level(map: LevelMap<Text, Int>, name: Str) -> LevelMap<Text, Int> {
+  claim if succeeds { result.size() == map.size() }
+
+  map.with_level(name, (_, value) => if value < 0 { "loss" } else { "gain" }).without_level(name)
+}
+
+pub data Overflow {}
+
+// A graft with a combining function that can fail either adds all of the values, or adds none.
+pub fn add_totals(
+  edit map: LevelMap<Text, Int>,
+  selection: [(Text, Text)],
+  slice: LevelMap<Text, Int>,
+) {
+  claim if fails { identical(map, old map) }
+  claim if succeeds {
+    every key: List<Text> {
+      (map.at(key) else 0)
+        == ((old map).at(key) else 0) + (slice.lands_at(key, selection, map.levels) else 0)
+    }
+  }
+
+  map.graft_with(selection, slice, (a, b) => a.checked_add(b) else fail Overflow {})
+}
