@@ -78,3 +78,13 @@ test "a level can take any name that's free" {
   sales.rename("store", "shop")
   expect sales.levels == ["region", "shop", "product"] and lines(sales) == lines(sample_sales())
 }
+
+test "a map can have hundreds of levels" {
+  depth = 300
+  var map = LevelMap<Int, Int>.new(List.filled_by(depth, at => "level {at}"))
+  key = List.filled_by(depth, at => at)
+  map.put(key, 1)
+  expect map.reordered(map.levels.reversed()).get(key.reversed()) == 1
+  map.move([("level 150", 150)], [("level 150", 0)])
+  expect map.children(key[..150]) == [(0, 1)]
+}
