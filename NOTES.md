@@ -13,3 +13,12 @@
 5. A call that's refused leaves my map as it was.
 6. A change touches only the entries that I named, and a slice that I cut out and graft back loses nothing.
 7. Every key has exactly one part for each level, and levels are matched by name, never by position.
+
+## Other rules
+- Two entries with the same key collide even if their values are equal.
+- A graft or a move lists its collisions as the whole keys of the map that it would change. Removing a level lists the shorter keys.
+- Reading with a key of the wrong size is refused, and isn't treated as a missing entry. A prefix may have any size up to a whole key's.
+- A selection that matches nothing gives an empty slice, and grafting an empty slice adds no branch.
+- Moving a slice to where it is, swapping a level with itself and renaming a level to its own name all succeed, and change nothing.
+- Level names are compared exactly, so "Store" isn't "store".
+- If the function that's passed to `update` fails, a new entry isn't added, but what it did to an existing value stays.
