@@ -18,7 +18,6 @@ pub fn reorder_and_restore(map: LevelMap<Text, Int>, order: [Text]) -> LevelMap<
     if map.fits(key) { restored.at(key) == map.at(key) }
   } by {
     reordering_is_undone(map.levels, key, order)
-    prove reordered.at(parts_at(map.levels, key, order)) == map.at(key)
   }
 
   restored

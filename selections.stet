@@ -10,7 +10,6 @@ pub fn pattern_of<K: Key + Copy + Owned>(selection: [(Text, K)], levels: [Text])
 
   var pattern = List<K?>.filled(levels.size, none)
   for done, (name, part) in selection {
-    invariant is_selection(selection[..done], levels)
     invariant is_pattern_of(pattern, selection[..done], levels)
 
     at = position_of(name, levels)
@@ -67,8 +66,6 @@ pub proof fn selection_is_pattern<K: Key>(selection: [(Text, K)], levels: [Text]
   } by {
     free_parts_from(0, selection, levels, pattern, key)
   }
-
-  free_parts_from(0, selection, levels, pattern, levels)
 }
 
 proof fn free_parts_from<K: Key, T: Exact>(

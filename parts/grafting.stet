@@ -71,7 +71,6 @@ pub fn LevelMap.graft_with<K, V, E>(
       }
     }
 
-    prove keys.count_of(key) == 1 and not keys[..done].has(key)
     existing = @root.get(key) else panic("a shared key is in the map")
     value = incoming.get(key) else panic("a shared key is in the slice")
     incoming.put(key, combine(existing, value))
@@ -91,7 +90,6 @@ pub fn LevelMap.move(edit self, source: [(Text, K)], target: [(Text, K)])
 
   // The graft only succeeds if both fix the same levels, so the cut can't take what it added.
   @graft(target, @slice(source))
-  proof selection_is_pattern(source, @levels, pattern)
   _ = @root.cut(pattern)
 }
 

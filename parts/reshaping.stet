@@ -20,7 +20,6 @@ pub fn LevelMap.reordered(self, levels: [Text]) -> LevelMap<K, V> fails LevelErr
   var root = Tree<K, V>.new()
   entries = @entries()
   for done, entry in entries {
-    invariant root.has_depth(levels.size)
     invariant every key: List<K> {
       is_done = entries[..done].any(earlier => earlier.key == key)
       if @fits(key) {
@@ -30,6 +29,8 @@ pub fn LevelMap.reordered(self, levels: [Text]) -> LevelMap<K, V> fails LevelErr
 
     new_key = pick(entry.key, positions)
     prove new_key == parts_at(@levels, entry.key, levels)
+
+    // No two keys reorder to the same one, since each can be put back.
     prove every key: List<K> {
       if @fits(key) and parts_at(@levels, key, levels) == new_key { key == entry.key }
     } by {
@@ -127,8 +128,6 @@ pub fn LevelMap.collapsed<K, V, E>(
   at = position_of(name, @levels)
   var root = Tree<K, V>.new()
   for entry in @entries() {
-    invariant root.has_depth(@levels.size - 1)
-
     // The first `put` moves the earlier value out, so that a growing list isn't copied each time.
     shorter = all_but(entry.key, at)
     if root.put(shorter, entry.value) is some(so_far) {
