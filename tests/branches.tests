@@ -34,6 +34,16 @@ test "entries come a branch at a time, in the order that the branches were added
   expect visited == grid.entries()
 }
 
+test "when a branch vanishes, its last sibling takes its place" {
+  var row = LevelMap<Int, Int>.new(["column"])
+  for column in 1..=5 { row.put([column], 0) }
+  row.remove([1])
+  _ = row.cut([("column", 2)])
+  row.put([4], 1)
+  expect row.children([]) == [(5, 1), (4, 1), (3, 1)]
+  expect row.entries().map(entry => entry.key) == [[5], [4], [3]]
+}
+
 data Found { store: Text }
 
 test "each stops at its closure's first failure" {
@@ -52,4 +62,11 @@ test "maps with the same entries are equal, however they came about" {
   sales.put(["north", "leeds", "tea"], 5)
   expect sales == sample_sales()
   expect LevelMap<Int, Int>.new(["a", "b"]) != LevelMap<Int, Int>.new(["b", "a"])
+}
+
+test "maps of the same size aren't equal if a value or a key differs" {
+  var other_value = sample_sales(), other_key = sample_sales()
+  other_value.put(["south", "bath", "jam"], 5)
+  other_key.move([("store", "bath")], [("store", "wells")])
+  expect other_value != sample_sales() and other_key != sample_sales()
 }

@@ -1,5 +1,5 @@
-import levelmap { LevelMap, WrongKeySize }
-import ./samples { sample_sales }
+import levelmap { Collisions, LevelMap, WrongKeySize }
+import ./samples { lines, sample_sales }
 
 test "an entry can be read, replaced and removed" {
   var sales = sample_sales()
@@ -15,10 +15,11 @@ test "a key needs one part for each level" {
   key = List.filled(each(0, 2, 4), Text("north"))
   refusal = WrongKeySize { parts: key.size, levels: 3 }
   expect sales.get(key) fails refusal
+  expect sales.has(key) fails refusal
   expect sales.put(key, 1) fails refusal
   expect sales.remove(key) fails refusal
   expect sales.update(key, 0, sold => sold += 1) fails refusal
-  expect sales.size() == 4
+  expect sales.size() == 4 and sales == sample_sales()
 }
 
 test "two levels can't share a name" {
@@ -27,8 +28,9 @@ test "two levels can't share a name" {
 
 test "a map with no levels holds one value at most" {
   var total = LevelMap<Text, Int>.new([])
-  expect total.get([]) is none
+  expect total.get([]) is none and not total.has([]) and total.is_empty()
   total.put([], 3)
+  expect total.has([]) and not total.is_empty()
   expect total.put([], 4) == 3 and total.size() == 1
   expect total.remove([]) == 4 and total.is_empty()
 }
@@ -49,6 +51,17 @@ test "an update that fails leaves no empty branch behind" {
   expect sales == sample_sales()
 }
 
+test "an update that fails keeps an existing entry in its place, with what was done to it" {
+  var sales = sample_sales()
+  expect sales.update(["north", "leeds", "tea"], 0, sold => {
+    sold += 1
+    fail Closed {}
+  }) fails Closed {}
+
+  expect lines(sales)
+    == ["north/leeds/tea 6", "north/leeds/jam 2", "north/york/tea 7", "south/bath/jam 4"]
+}
+
 test "filter drops the branches that it empties" {
   tea = sample_sales().filter((key, _) => key[2] == "tea")
   expect tea.children([]) == [("north", 2)]
@@ -58,4 +71,22 @@ test "map keeps every key, even where the new value is an empty optional" {
   large = sample_sales().map((_, sold) => if sold >= 5 { some("{sold}") } else { none })
   expect large.size() == 4 and large.has(["south", "bath", "jam"])
   expect large.entries().filter_map(entry => entry.value) == ["5", "7"]
+}
+
+test "an entry whose value is an empty optional is still an entry" {
+  var stock = LevelMap<Text, Int?>.new(["store"])
+  stock.put(["leeds"], none)
+  stock.put(["york"], none)
+  expect stock.put(["york"], none) is not none and stock.size() == 2
+  expect stock.move([("store", "york")], [("store", "leeds")]) fails Collisions {
+    keys: [["leeds"]],
+  }
+
+  expect stock.without_level("store") fails Collisions { keys: [[]] }
+  expect stock.collapsed("store", (_, _) => some(2)).entries()[0].value == 2
+  expect stock.filter((_, _) => true) == stock
+
+  stock.update(["york"], 9, left => left = (left else 0) + 1)
+  expect stock.remove(["leeds"]) is not none
+  expect stock.entries().map(entry => entry.value) == [some(1)]
 }

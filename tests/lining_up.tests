@@ -37,6 +37,13 @@ test "the deeper map has to have every level of the shallow one" {
   expect sample_sales().unmatched_in(sample_prices()) fails :unknown("store")
 }
 
+test "the levels are checked even if a map is empty" {
+  prices = if each(true, false) { sample_prices() } else { sample_prices().filter((_, _) => false) }
+  sales = if each(true, false) { sample_sales() } else { sample_sales().filter((_, _) => false) }
+  expect prices.line_up(sales, (_, _) => 0) fails :unknown("store")
+  expect sales.unmatched_in(prices) fails :unknown("store")
+}
+
 test "a map can be lined up against its own totals" {
   sales = sample_sales()
   totals = sales.collapsed("product", (a, b) => a + b)

@@ -79,6 +79,27 @@ test "a level can take any name that's free" {
   expect sales.levels == ["region", "shop", "product"] and lines(sales) == lines(sample_sales())
 }
 
+test "a rename changes the level that's named, to exactly the name that's given" {
+  var sales = sample_sales(), expected = copy sales.levels
+  at = each(0..3)
+  name = each("Area", " área ", "STORE", "")
+  sales.rename(expected[at], name)
+  expected[at] = name
+  expect sales.levels == expected and lines(sales) == lines(sample_sales())
+}
+
+test "level names are compared exactly" {
+  var sales = sample_sales()
+  name = each("Store", "store ", "stor", "")
+  expect sales.slice([(name, "leeds")]) fails :unknown(name)
+  expect sales.swapped("region", name) fails :unknown(name)
+  expect sales.reordered(["region", name, "product"]) fails :unknown(name)
+  expect sales.collapsed(name, max) fails :unknown(name)
+  expect sales.rename(name, "shop") fails :unknown(name)
+  expect sales.with_level(name, (_, _) => "x").levels == ["region", "store", "product", name]
+  expect LevelMap<Int, Int>.new(["store", name]).levels == ["store", name]
+}
+
 test "a map can have hundreds of levels" {
   depth = 300
   var map = LevelMap<Int, Int>.new(List.filled_by(depth, at => "level {at}"))
