@@ -1,26 +1,12 @@
 // Takes generated steps in a LevelMap and in the model, and compares the two after each. Every
 // value is a different text, so one that's lost, doubled or combined the wrong way round shows.
-import levelmap { Collisions, LevelMap }
-import random
+import levelmap { Collisions }
+import ./drawn {
+  Choices, Depth, Part, Parts, Slice, Subject, all_parts, free_in, key_for, max_levels,
+  selection_for, shuffled, slices_for,
+}
+import ./mistakes { Mistake, make_mistake }
 import ./model { Model }
-
-type Subject = LevelMap<Int, Text>
-
-// With so few parts, steps often meet at the same key.
-const all_parts = [0, 1, 2]
-const max_levels = 4
-
-type Part = Int where 0 <= it <= 2
-type Depth = Int where 0 <= it <= max_levels
-
-// A step uses as many of these parts as it needs.
-type Parts = [Part; max_levels]
-
-// For each level, the part that a selection fixes there, if any.
-type Choices = [Part?; max_levels]
-
-// A slice to graft or line up. The seed chooses the order of its levels.
-data Slice { keys: List<Parts>, seed: u8 }
 
 type Step =
   | put(Parts)
@@ -37,6 +23,7 @@ type Step =
   | remove_level(Depth)
   | collapse(Depth)
   | line_up(Choices, Slice)
+  | mistake(Mistake)
 
 test "a LevelMap agrees with a list of rows" (depth: Depth, start: List<Parts>, steps: List<Step>) {
   levels = List.filled_by(depth, at => "level {at}")
@@ -90,14 +77,14 @@ fn take_step(edit map: Subject, edit model: Model, step: Step, fresh: Str) {
     }
     :graft(choices, plan) => {
       selection = selection_for(model, choices)
-      (slice, model_slice) = slices_for(model, selection, plan, fresh)
+      (slice, model_slice) = slices_for(free_in(model, selection), plan, fresh)
       var grafted = copy model
       grafted.append(selection, model_slice)
       expect_unless_collides(edit model, grafted, () => map.graft(selection, slice))
     }
     :graft_with(choices, plan) => {
       selection = selection_for(model, choices)
-      (slice, model_slice) = slices_for(model, selection, plan, fresh)
+      (slice, model_slice) = slices_for(free_in(model, selection), plan, fresh)
       map.graft_with(selection, slice, (a, b) => "{a}+{b}")
       model.append(selection, model_slice)
       model.join_collisions()
@@ -142,42 +129,12 @@ fn take_step(edit map: Subject, edit model: Model, step: Step, fresh: Str) {
       model.join_collisions()
     }
     :line_up(choices, plan) => {
-      (shallow, model_shallow) = slices_for(model, selection_for(model, choices), plan, fresh)
+      levels = free_in(model, selection_for(model, choices))
+      (shallow, model_shallow) = slices_for(levels, plan, fresh)
       expect_lined_up(map, model, shallow, model_shallow)
     }
+    :mistake(mistake) => make_mistake(edit map, model, mistake, fresh)
   }
-}
-
-fn key_for(model: Model, parts: Parts) -> List<Int> {
-  List.filled_by(model.levels.size, at => Int(parts[at]))
-}
-
-// It's reversed, since a selection needn't follow the order of the levels.
-fn selection_for(model: Model, choices: Choices) -> List<(Text, Int)> {
-  var selection = List<(Text, Int)>()
-  for at, level in reverse model.levels {
-    if choices[at] is some(part) { selection.push((level, part)) }
-  }
-
-  selection
-}
-
-fn slices_for(model: Model, selection: [(Text, Int)], plan: Slice, fresh: Str) -> (Subject, Model) {
-  fixed = selection.map(pair => pair.0)
-  levels = shuffled(model.levels.filter(level => not fixed.has(level)), plan.seed)
-  var slice = Subject.new(levels), model_slice = Model { levels }
-  for number, parts in plan.keys {
-    key = key_for(model_slice, parts)
-    expect slice.put(key, "{fresh}.{number}") == model_slice.put(key, "{fresh}.{number}")
-  }
-
-  (slice, model_slice)
-}
-
-fn shuffled<T: Copy + Owned>(take items: List<T>, seed: u8) -> List<T> {
-  var rng = random.new(seed)
-  rng.shuffle(edit items)
-  items
 }
 
 // If rows of `next` collide, the change has to be refused with their keys. Otherwise it has to
