@@ -41,6 +41,24 @@ pub fn Model.forget_level(edit self, level: Str) {
   for edit row in @rows { row.parts.swap_remove(level) }
 }
 
+pub fn Model.rename(edit self, level: Str, name: Str) {
+  for edit other in @levels {
+    if other == level { other = name }
+  }
+
+  for edit row in @rows {
+    part = row.parts.swap_remove(level) else panic("a row has a part at each level")
+    row.parts[name] = part
+  }
+}
+
+// Whether they have the same levels in the same order, and the same rows in any.
+pub fn Model.is_same_as(self, other: Model) -> Bool {
+  @levels == other.levels
+    and @rows.size == other.rows.size
+    and @rows.all(row => other.rows.has(row))
+}
+
 // Adds a slice's rows after the others, even if their keys are taken.
 pub fn Model.append(edit self, selection: [(Text, Int)], take slice: Model) {
   for edit row in slice.rows {

@@ -1,19 +1,22 @@
 // Takes generated steps in a LevelMap and in the model, and compares the two after each. Every
 // value is a different text, so one that's lost, doubled or combined the wrong way round shows.
-import levelmap { Collisions }
+import levelmap { Collisions, Entry }
 import ./drawn {
   Choices, Depth, Part, Parts, Slice, Subject, all_parts, free_in, key_for, max_levels,
   selection_for, shuffled, slices_for,
 }
+import ./failures { Stopped, fail_in_graft, fail_in_walks }
 import ./mistakes { Mistake, make_mistake }
-import ./model { Model }
+import ./model { Model, Row }
 
 type Step =
   | put(Parts)
   | remove(Parts)
   | update(Parts)
   | drop_keys_with(Part)
+  | convert(Part)
   | reorder(u8)
+  | swap(Depth, Depth)
   | cut(Choices)
   | cut_and_restore(Choices)
   | graft(Choices, Slice)
@@ -22,7 +25,10 @@ type Step =
   | add_level(Depth)
   | remove_level(Depth)
   | collapse(Depth)
+  | rename(Depth, Depth)
   | line_up(Choices, Slice)
+  | failed_update(Parts)
+  | failed_call(u8, Choices, Slice)
   | mistake(Mistake)
 
 test "a LevelMap agrees with a list of rows" (depth: Depth, start: List<Parts>, steps: List<Step>) {
@@ -33,8 +39,11 @@ test "a LevelMap agrees with a list of rows" (depth: Depth, start: List<Parts>, 
   }
 
   for number, step in steps {
+    before = copy map
+    model_before = copy model
     take_step(edit map, edit model, step, "step {number}")
     expect_same(map, model)
+    expect (map == before) == model.is_same_as(model_before)
   }
 }
 
@@ -58,11 +67,24 @@ fn take_step(edit map: Subject, edit model: Model, step: Step, fresh: Str) {
       map = map.filter((key, _) => not key.has(part))
       model.rows.retain(row => not row.parts.values().has(part))
     }
+    :convert(part) => {
+      map = map
+        .map((key, value) => "{value}@{key}")
+        .filter_map((key, value) => if key.last() == Int(part) { none } else { some("{value}!") })
+      model.rows = model.rows
+        .filter(row => model.key_of(row).last() != Int(part))
+        .map(row => Row { ..row, value: "{row.value}@{model.key_of(row)}!" })
+    }
     :reorder(seed) => {
       reordered = map.reordered(shuffled(model.levels, seed))
       expect reordered.reordered(model.levels) == map
       map = reordered
       model.levels = shuffled(model.levels, seed)
+    }
+    :swap(first, second) => {
+      if max(first, second) >= model.levels.size { return }
+      map = map.swapped(model.levels[first], model.levels[second])
+      model.levels.swap(first, second)
     }
     :cut(choices) => {
       selection = selection_for(model, choices)
@@ -128,10 +150,36 @@ fn take_step(edit map: Subject, edit model: Model, step: Step, fresh: Str) {
       model.forget_level(level)
       model.join_collisions()
     }
+    :rename(at, like) => {
+      level = model.levels.get(at) else return
+
+      // The name is often another level's but for its case, and sometimes exactly a level's.
+      name = model.levels.get(like)?.upper_ascii() else " New {fresh} "
+      if name != level and model.levels.has(name) {
+        expect map.rename(level, name) fails :repeated(name)
+        return
+      }
+
+      map.rename(level, name)
+      model.rename(level, name)
+    }
     :line_up(choices, plan) => {
       levels = free_in(model, selection_for(model, choices))
       (shallow, model_shallow) = slices_for(levels, plan, fresh)
       expect_lined_up(map, model, shallow, model_shallow)
+    }
+    :failed_update(parts) => {
+      key = key_for(model, parts)
+      expect map.update(key, "new", value => {
+        value.add(fresh)
+        fail Stopped {}
+      }) fails Stopped {}
+
+      if model.get(key) is some(value) { _ = model.put(key, "{value}{fresh}") }
+    }
+    :failed_call(number, choices, plan) => {
+      fail_in_walks(map, model, number, fresh)
+      fail_in_graft(edit map, model, number, selection_for(model, choices), plan)
     }
     :mistake(mistake) => make_mistake(edit map, model, mistake, fresh)
   }
@@ -167,6 +215,11 @@ fn expect_same(map: Subject, model: Model) {
   expect map.levels == model.levels and map.size() == model.rows.size
   expect map.entries().map(entry => (entry.key, entry.value)).sorted()
     == model.rows.map(row => (model.key_of(row), row.value)).sorted()
+  expect map.is_empty() == model.rows.is_empty()
+
+  var visited = List<Entry<Int, Text>>()
+  map.each((key, value) => visited.push(Entry { key, value }))
+  expect visited == map.entries()
   expect_same_branch(map, model, [])
 }
 
@@ -175,6 +228,7 @@ fn expect_same_branch(map: Subject, model: Model, prefix: List<Int>) {
   expect map.count(prefix) == model.count(prefix)
   if prefix.size == model.levels.size {
     expect map.get(prefix) == model.get(prefix) and map.children(prefix) == []
+    expect map.has(prefix) == (model.get(prefix) is not none)
     return
   }
 

@@ -1,0 +1,59 @@
+// Passes in functions that fail partway through a call. The call has to stop there, pass the
+// failure on, and leave the map as it was.
+import ./drawn { Slice, Subject, free_in, slices_for }
+import ./model { Model }
+
+pub data Stopped {}
+
+// Fails at one of the calls that it's told to expect, which `number` chooses.
+type Fuse { calls_left: Int }
+
+fn Fuse.new(number: u8, calls: Size) -> Fuse { Fuse { calls_left: Int(number) % calls + 1 } }
+
+fn Fuse.pass<T>(edit self, take result: T) -> T fails Stopped {
+  @calls_left -= 1
+  if @calls_left == 0 { fail Stopped {} }
+  result
+}
+
+// Expects `call` to fail with its fuse, and not to use the fuse after that.
+fn expect_stops<E>(number: u8, calls: Size, call: fn(edit Fuse) fails Stopped | E) fails E {
+  if calls == 0 { return }
+  var fuse = Fuse.new(number, calls), has_failed = false
+  call(edit fuse) catch Stopped {} { has_failed = true }
+  expect has_failed and fuse.calls_left == 0
+}
+
+pub fn fail_in_walks(map: Subject, model: Model, number: u8, fresh: Str) {
+  rows = model.rows.size
+  expect_stops(number, rows, fuse => map.each((_, _) => fuse.pass(())))
+  expect_stops(number, rows, fuse => _ = map.map((_, _) => fuse.pass(0)))
+  expect_stops(number, rows, fuse => _ = map.filter((_, _) => fuse.pass(true)))
+  expect_stops(number, rows, fuse => _ = map.filter_map((_, _) => fuse.pass(some(0))))
+  expect_stops(number, rows, fuse => _ = map.with_level(fresh, (_, _) => fuse.pass(0)))
+  expect_stops(number, rows, fuse => _ = map.line_up(map, (_, _) => fuse.pass(0)))
+  for level in model.levels {
+    var shallower = copy model
+    shallower.forget_level(level)
+    joins = rows - Set.of(shallower.keys()).size
+    expect_stops(number, joins, fuse => _ = map.collapsed(level, (a, _) => fuse.pass(a)))
+  }
+}
+
+pub fn fail_in_graft(
+  edit map: Subject,
+  model: Model,
+  number: u8,
+  selection: [(Text, Int)],
+  plan: Slice,
+) {
+  (slice, model_slice) = slices_for(free_in(model, selection), plan, "incoming")
+  var grafted = copy model
+  grafted.append(selection, model_slice)
+  before = map.entries()
+  expect_stops(number, grafted.collisions().size, fuse => {
+    map.graft_with(selection, slice, (_, incoming) => fuse.pass(copy incoming))
+  })
+
+  expect map.entries() == before
+}
