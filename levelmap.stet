@@ -12,7 +12,7 @@ import ./levels as naming {
 import ./selections {
   free_levels, is_fixed, is_selection, pattern_of, selection_is_pattern, selects,
 }
-import ./tree/tree { Tree }
+import ./tree/tree { Tree, count_under }
 
 // Values of type V, under keys that have one K for each level. A map with no levels has room for
 // one value, under the key [].
@@ -23,6 +23,7 @@ pub type LevelMap<K: Key + Copy + Owned, V: Copy + Owned> {
   claim are_distinct(@levels)
   // Every key has one part for each level.
   claim @root.has_depth(@levels.size)
+  claim every pub method except [rename] { @levels == old @levels }
 
 // Two maps are equal if they have the same levels in the same order, and the same entries in any.
 LevelMap is Equal
@@ -60,7 +61,11 @@ pub spec fn LevelMap.fits(self, key: [K]) -> Bool { key.size == @levels.size }
 // The number of entries.
 pub fn LevelMap.size(self) -> Size { @root.count }
 
-pub fn LevelMap.is_empty(self) -> Bool { @root.count == 0 }
+pub fn LevelMap.is_empty(self) -> Bool {
+  claim result == @entries().is_empty()
+
+  @root.count == 0
+}
 
 pub fn LevelMap.get(self, key: [K]) -> read V? fails WrongKeySize {
   from self
@@ -71,7 +76,12 @@ pub fn LevelMap.get(self, key: [K]) -> read V? fails WrongKeySize {
   @root.get(key)
 }
 
-pub fn LevelMap.has(self, key: [K]) -> Bool fails WrongKeySize { @get(key) is not none }
+pub fn LevelMap.has(self, key: [K]) -> Bool fails WrongKeySize {
+  claim succeeds == @fits(key)
+  claim if succeeds { result == (@at(key) is not none) }
+
+  @get(key) is not none
+}
 
 // Adds or replaces an entry, and returns the value that it replaced.
 pub fn LevelMap.put(edit self, key: [K], take value: V) -> ignorable V? fails WrongKeySize {
@@ -119,6 +129,18 @@ pub fn LevelMap.children(self, prefix: [K]) -> List<(K, Size)> fails WrongKeySiz
     every (_, count) in result { count > 0 }
   }
 
+  // A part is listed once if there are entries under it, along with the number of those.
+  claim if succeeds {
+    every longer: List<K> {
+      if longer.size == prefix.size + 1 and prefix.is_prefix_of(longer) {
+        part = longer[prefix.size]
+        below = count_under(@entries(), longer)
+        result.count(child => child.0 == part) == min(below, 1)
+          and every child in result { child.0 != part or child.1 == below }
+      }
+    }
+  }
+
   @check_prefix(prefix)
   branch = @root.branch(prefix) else return []
   branch.child_counts()
@@ -145,6 +167,17 @@ pub fn LevelMap.each<K, V, E>(self, visit: fn([K], V) fails E) fails E {
 // entry is only added if it succeeds. A change to an existing value isn't undone by a failure.
 pub fn LevelMap.update<K, V, E>(edit self, key: [K], take initial: V, change: fn(edit V) fails E)
     fails WrongKeySize | E {
+  spec before = old self
+
+  claim if not @fits(key) { fails WrongKeySize and identical(self, before) }
+  claim every other: List<K> { other == key or identical(@at(other), before.at(other)) }
+  claim if succeeds {
+    identical(@at(key), some(tree.changed(before.at(key) else initial, change)))
+  }
+
+  // A failure neither loses the entry nor adds it.
+  claim (@at(key) is not none) == (succeeds or before.at(key) is not none)
+
   @check_key(key)
   if @root.change_at(key, change) { return }
   change(edit initial)
@@ -173,7 +206,18 @@ pub fn LevelMap.filter<K, V, E>(self, keep: fn([K], V) -> Bool fails E) -> Level
 
 // Gives a level a name that no other level has.
 pub fn LevelMap.rename(edit self, level: Str, new_name: Str) fails LevelError {
-  claim if fails { identical(self, old self) }
+  spec before = old self
+
+  claim succeeds
+    == (before.levels.has(level) and (new_name == level or not before.levels.has(new_name)))
+  claim if fails { identical(self, before) }
+  claim if succeeds {
+    @levels.size == before.levels.size and every i, name in before.levels {
+      if name == level { @levels[i] == new_name } else { @levels[i] == name }
+    }
+  }
+
+  claim every key: List<K> { identical(@at(key), before.at(key)) }
 
   var levels = @levels
   levels[position_of(level, @levels)] = new_name

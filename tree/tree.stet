@@ -98,10 +98,23 @@ pub fn Tree.remove(edit self, key: [K]) -> ignorable V? {
   removed
 }
 
+// What a change makes of a value, for use in claims.
+pub fn changed<V: Copy + Owned, E>(take value: V, change: fn(edit V) fails E) -> V fails E {
+  change(edit value)
+  value
+}
+
 // Changes the value at a key in place, and returns whether there was one.
 pub fn Tree.change_at<K, V, E>(edit self, key: [K], change: fn(edit V) fails E) -> Bool fails E {
   claim terminates
   claim @count == old @count
+  claim ((old self).at(key) is none) == (@at(key) is none)
+  claim if (old self).at(key) is none { succeeds and not result } else { fails or result }
+  claim every other: List<K> { other == key or identical(@at(other), (old self).at(other)) }
+  claim if succeeds and (old self).at(key) is some(value) {
+    identical(@at(key), some(changed(value, change)))
+  }
+
   claim if (old self).has_depth(key.size) { @has_depth(key.size) }
 
   if key.is_empty() {
@@ -144,6 +157,12 @@ pub fn Tree.branch(self, prefix: [K]) -> read Tree<K, V>? {
   from self
   claim terminates
   claim (result?.count else 0) == @count_at(prefix)
+  claim every longer: List<K> {
+    if prefix.is_prefix_of(longer) {
+      @count_at(longer)
+        == if result is some(branch) { branch.count_at(longer[prefix.size..]) } else { 0 }
+    }
+  }
 
   if prefix.is_empty() { return self }
   child = try @children.get(prefix[0])
@@ -152,5 +171,10 @@ pub fn Tree.branch(self, prefix: [K]) -> read Tree<K, V>? {
 
 // Returns the first parts of the keys, each with the number of entries under it.
 pub fn Tree.child_counts(self) -> List<(K, Size)> {
+  claim every (part, count) in result { count > 0 and count == @count_at([part]) }
+  claim every part: K {
+    result.count(child => child.0 == part) == if @count_at([part]) > 0 { 1 } else { 0 }
+  }
+
   @children.map((part, child) => (part, child.count))
 }
