@@ -10,7 +10,8 @@ import ./levels as naming {
   positions_of,
 }
 import ./selections {
-  free_levels, is_fixed, is_selection, pattern_of, selection_is_pattern, selects,
+  fix_same_levels, free_levels, is_fixed, is_selection, moves_to, pattern_of, same_or_apart,
+  selection_is_pattern, selects,
 }
 import ./tree/tree { Tree, count_under }
 

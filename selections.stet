@@ -46,6 +46,26 @@ pub spec fn selects<K: Key>(selection: [(Text, K)], levels: [Text], key: [K]) ->
   }
 }
 
+// Whether both are selections, and each level is fixed by both or by neither.
+pub spec fn fix_same_levels<K>(first: [(Text, K)], second: [(Text, K)], levels: [Text]) -> Bool {
+  is_selection(first, levels)
+    and is_selection(second, levels)
+    and every level in levels { is_fixed(level, first) == is_fixed(level, second) }
+}
+
+// Whether a move takes one key to the other, which has the same parts at the levels that are free.
+pub spec fn moves_to<K: Key>(
+  start: [K],
+  end: [K],
+  source: [(Text, K)],
+  target: [(Text, K)],
+  levels: [Text],
+) -> Bool {
+  selects(source, levels, start)
+    and selects(target, levels, end)
+    and every i, level in levels { is_fixed(level, source) or start[i] == end[i] }
+}
+
 pub spec fn is_pattern_of<K: Key>(pattern: [K?], selection: [(Text, K)], levels: [Text]) -> Bool {
   pattern.size == levels.size and every i, level in levels {
     (pattern[i] is none or is_fixed(level, selection))
@@ -84,4 +104,34 @@ proof fn free_parts_from<K: Key, T: Exact>(
   claim identical(parts_at(levels, key, free), free_items(key[start..], pattern[start..]))
 
   if start < levels.size { free_parts_from(start + 1, selection, levels, pattern, key) }
+}
+
+// A move either goes nowhere, or its source and target have no key in common.
+pub proof fn same_or_apart<K: Key>(
+  source: [(Text, K)],
+  target: [(Text, K)],
+  levels: [Text],
+  pattern: [K?],
+  target_pattern: [K?],
+) {
+  spec free = levels.filter(level => not is_fixed(level, source))
+
+  require are_distinct(levels), is_selection(source, levels), is_selection(target, levels)
+  require is_pattern_of(pattern, source, levels), is_pattern_of(target_pattern, target, levels)
+
+  claim if pattern == target_pattern { fix_same_levels(source, target, levels) }
+  claim if fix_same_levels(source, target, levels) and pattern != target_pattern {
+    every key: List<K> {
+      not (selects(source, levels, key) and selects(target, levels, key))
+    }
+  }
+
+  claim every start: List<K> {
+    every end: List<K> {
+      if moves_to(start, end, source, target, levels) {
+        parts_at(levels, start, free) == parts_at(levels, end, free)
+          and (pattern != target_pattern or start == end)
+      }
+    }
+  }
 }

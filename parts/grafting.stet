@@ -83,13 +83,60 @@ pub fn LevelMap.graft_with<K, V, E>(
 // refused as `graft` is. Unlike a cut that's followed by a graft, a refusal then removes nothing.
 pub fn LevelMap.move(edit self, source: [(Text, K)], target: [(Text, K)])
     fails LevelError | Collisions<K> {
-  claim if fails { identical(self, old self) }
+  spec before = old self
+
+  claim if fails { identical(self, before) }
+  claim (fails LevelError) == not fix_same_levels(source, target, @levels)
+
+  // No entry is lost or overwritten: it's either where it was, or where the move takes it.
+  claim every key: List<K> {
+    before.stays_at(key, source) is none or identical(@at(key), before.at(key))
+  }
+
+  claim if succeeds {
+    every start: List<K> {
+      every end: List<K> {
+        if moves_to(start, end, source, target, @levels) {
+          identical(@at(end), before.at(start) else before.stays_at(end, source))
+        }
+      }
+    }
+  }
+
+  // Outside the target, the source's entries are gone and none is added.
+  claim if succeeds {
+    every key: List<K> {
+      selects(target, @levels, key) or identical(@at(key), before.stays_at(key, source))
+    }
+  }
+
+  // It's only refused for a collision if there is one, and then it lists each of them once.
+  claim if fails Collisions { keys } {
+    not keys.is_empty() and every key in keys { selects(target, @levels, key) }
+  }
+
+  claim if fails Collisions { keys } {
+    every start: List<K> {
+      every end: List<K> {
+        if moves_to(start, end, source, target, @levels) {
+          collides = before.at(start) is not none and before.stays_at(end, source) is not none
+          keys.count_of(end) == if collides { 1 } else { 0 }
+        }
+      }
+    }
+  }
 
   pattern = pattern_of(source, @levels)
-  if pattern == pattern_of(target, @levels) { return }
+  target_pattern = pattern_of(target, @levels)
+  proof selection_is_pattern(source, @levels, pattern)
+  proof selection_is_pattern(target, @levels, target_pattern)
+  proof same_or_apart(source, target, @levels, pattern, target_pattern)
+  if pattern == target_pattern { return }
 
   // The graft only succeeds if both fix the same levels, so the cut can't take what it added.
-  @graft(target, @slice(source))
+  slice = @slice(source)
+  prove slice.fits_at(target, @levels) == fix_same_levels(source, target, @levels)
+  @graft(target, slice)
   _ = @root.cut(pattern)
 }
 
@@ -150,4 +197,9 @@ pub spec fn LevelMap.lands_at(self, key: [K], selection: [(Text, K)], levels: [T
   require @fits_at(selection, levels)
 
   if selects(selection, levels, key) { @at(parts_at(levels, key, @levels)) } else { none }
+}
+
+// The value at a key, unless a move from this source takes it away.
+pub spec fn LevelMap.stays_at(self, key: [K], source: [(Text, K)]) -> V? {
+  if selects(source, @levels, key) { none } else { @at(key) }
 }
