@@ -32,11 +32,15 @@ pub fn cut_and_restore(edit map: LevelMap<Text, Int>, selection: [(Text, Text)])
   map.graft(selection, slice)
 }
 
-// Adding a level and removing it again leaves as many entries as there were.
-pub fn add_and_remove_level(map: LevelMap<Text, Int>, name: Str) -> LevelMap<Text, Int> {
-  claim if succeeds { result.size() == map.size() }
+// Adding a level and removing it again leaves the same levels, and as many entries as there were.
+pub fn add_and_remove_level<E>(
+  map: LevelMap<Text, Int>,
+  name: Str,
+  part_of: fn([Text], Int) -> Text fails E,
+) -> LevelMap<Text, Int> {
+  claim if succeeds { result.size() == map.size() and result.levels == map.levels }
 
-  map.with_level(name, (_, value) => if value < 0 { "loss" } else { "gain" }).without_level(name)
+  map.with_level(name, part_of).without_level(name)
 }
 
 pub data Overflow {}

@@ -46,6 +46,27 @@ pub fn LevelMap.reordered(self, levels: [Text]) -> LevelMap<K, V> fails LevelErr
 
 // Returns the map with two of its levels in each other's places.
 pub fn LevelMap.swapped(self, first: Str, second: Str) -> LevelMap<K, V> fails LevelError {
+  claim succeeds == (@levels.has(first) and @levels.has(second))
+  claim if succeeds {
+    result.levels.size == @levels.size and every i, name in @levels {
+      if name == first {
+        result.levels[i] == second
+      } else if name == second {
+        result.levels[i] == first
+      } else {
+        result.levels[i] == name
+      }
+    }
+  }
+
+  claim if succeeds {
+    every key: List<K> {
+      if @fits(key) {
+        identical(result.at(parts_at(@levels, key, result.levels)), @at(key))
+      }
+    }
+  }
+
   var levels = @levels
   levels.swap(position_of(first, @levels), position_of(second, @levels))
   @reordered(levels)
@@ -59,8 +80,36 @@ pub fn LevelMap.with_level<K, V, E>(
   part_of: fn([K], V) -> K fails E,
   above: Str? = none,
 ) -> LevelMap<K, V> fails LevelError | E {
+  spec place = if above is some(level) { @levels.find(level) } else { some(@levels.size) }
+
+  claim if place is none or @levels.has(name) { fails LevelError }
+  claim if place is not none and not @levels.has(name) {
+    succeeds or any entry in @entries() { not (part_of(entry.key, entry.value) returns _) }
+  }
+
   // No entry is lost.
   claim if succeeds { result.size() == @size() }
+  claim if succeeds and place is some(at) {
+    result.levels == @levels[..at] + [name] + @levels[at..]
+  }
+
+  // Each value is under its old key with its new part put in, and under no other.
+  claim if succeeds and place is some(at) {
+    every key: List<K> {
+      every longer: List<K> {
+        if result.fits(longer) and longer.without(at) == key {
+          identical(
+            result.at(longer),
+            if @at(key) is some(value) and part_of(key, value) == longer[at] {
+              some(value)
+            } else {
+              none
+            },
+          )
+        }
+      }
+    }
+  }
 
   at = if above is some(level) { position_of(level, @levels) } else { @levels.size }
   var levels = @levels
@@ -74,6 +123,22 @@ pub fn LevelMap.with_level<K, V, E>(
     invariant every key: List<K> {
       if root.at(key) is not none {
         entries[..done].any(earlier => earlier.key == key.without(at))
+      }
+    }
+
+    invariant every key: List<K> {
+      every other: List<K> {
+        if other.size == levels.size and other.without(at) == key {
+          is_done = entries[..done].any(earlier => earlier.key == key)
+          identical(
+            root.at(other),
+            if is_done and @at(key) is some(value) and part_of(key, value) == other[at] {
+              some(value)
+            } else {
+              none
+            },
+          )
+        }
       }
     }
 
@@ -91,6 +156,15 @@ pub fn LevelMap.with_level<K, V, E>(
 // Returns the map without a level that it doesn't need, such as the region when no two regions have
 // a store of the same name. If entries would collide, it lists the shorter keys that they'd share.
 pub fn LevelMap.without_level(self, name: Str) -> LevelMap<K, V> fails LevelError | Collisions<K> {
+  claim (fails LevelError) == not @levels.has(name)
+
+  // It's only refused for a collision if there is one, and then it lists each of them once.
+  claim if fails Collisions { keys } {
+    not keys.is_empty() and @levels.find(name) is some(at) and every key: List<K> {
+      keys.count_of(key) == if count_meeting(@entries(), at, key) > 1 { 1 } else { 0 }
+    }
+  }
+
   // Every entry is kept, and there are no others.
   claim if succeeds { result.size() == @size() }
   claim if succeeds {
@@ -99,11 +173,22 @@ pub fn LevelMap.without_level(self, name: Str) -> LevelMap<K, V> fails LevelErro
     }
   }
 
+  claim if succeeds and @levels.find(name) is some(at) {
+    every key: List<K> {
+      count_meeting(@entries(), at, key) == if result.at(key) is none { 0 } else { 1 }
+    }
+  }
+
   at = position_of(name, @levels)
   var root = Tree<K, V>.new(), collisions = Set<List<K>>()
   entries = @entries()
   for done, entry in entries {
     invariant root.has_depth(@levels.size - 1)
+    invariant every key: List<K> {
+      met = count_meeting(entries[..done], at, key)
+      (root.at(key) is not none) == (met > 0) and collisions.has(key) == (met > 1)
+    }
+
     invariant if collisions.is_empty() {
       root.count == done and every earlier in entries[..done] {
         identical(root.at(earlier.key.without(at)), some(earlier.value))
@@ -112,6 +197,12 @@ pub fn LevelMap.without_level(self, name: Str) -> LevelMap<K, V> fails LevelErro
 
     shorter = all_but(entry.key, at)
     if root.put(shorter, entry.value) is not none { collisions.add(shorter) }
+  }
+
+  prove every key: List<K> {
+    collisions.keys().count_of(key) == if collisions.has(key) { 1 } else { 0 }
+  } by {
+    occurs_once(collisions.keys(), key)
   }
 
   if not collisions.is_empty() { fail Collisions { keys: collisions.keys() } }
@@ -125,9 +216,73 @@ pub fn LevelMap.collapsed<K, V, E>(
   name: Str,
   combine: fn(take V, V) -> V fails E,
 ) -> LevelMap<K, V> fails LevelError | E {
+  claim if not @levels.has(name) { fails LevelError }
+  claim if @levels.has(name) and every a: V {
+    every b: V { combine(a, b) returns _ }
+  } {
+    succeeds
+  }
+
+  claim if succeeds {
+    @levels.find(name) is some(at) and result.levels == @levels.without(at)
+  }
+
+  // A key gets the last of its running totals, of which there's one after each entry. This isn't a
+  // recursive spec function, since that would refuse a `combine` that can overflow.
+  claim if succeeds and @levels.find(name) is some(at) {
+    every key: List<K> {
+      every totals: List<V?> {
+        is_running = totals.size == @entries().size + 1
+          and totals[0] is none
+          and every i, other in @entries() {
+            if not meets_at(other.key, at, key) {
+              identical(totals[i + 1], totals[i])
+            } else if totals[i] is some(total) {
+              combine(total, other.value) returns next and identical(totals[i + 1], some(next))
+            } else {
+              identical(totals[i + 1], some(other.value))
+            }
+          }
+
+        if is_running { identical(result.at(key), totals[@size()]) }
+      }
+    }
+  }
+
+  // No key is lost or made up.
+  claim if succeeds {
+    @levels.find(name) is some(at) and every key: List<K> {
+      (result.at(key) is not none) == (count_meeting(@entries(), at, key) > 0)
+    }
+  }
+
   at = position_of(name, @levels)
   var root = Tree<K, V>.new()
-  for entry in @entries() {
+  entries = @entries()
+  for done, entry in entries {
+    invariant root.has_depth(@levels.size - 1)
+    invariant every key: List<K> {
+      every totals: List<V?> {
+        is_running = totals.size == entries.size + 1
+          and totals[0] is none
+          and every i, other in entries {
+            if not meets_at(other.key, at, key) {
+              identical(totals[i + 1], totals[i])
+            } else if totals[i] is some(total) {
+              combine(total, other.value) returns next and identical(totals[i + 1], some(next))
+            } else {
+              identical(totals[i + 1], some(other.value))
+            }
+          }
+
+        if is_running { identical(root.at(key), totals[done]) }
+      }
+    }
+
+    invariant every key: List<K> {
+      (root.at(key) is not none) == (count_meeting(entries[..done], at, key) > 0)
+    }
+
     // The first `put` moves the earlier value out, so that a growing list isn't copied each time.
     shorter = all_but(entry.key, at)
     if root.put(shorter, entry.value) is some(so_far) {
@@ -142,4 +297,26 @@ fn all_but<T: Copy + Owned>(items: [T], at: Size) -> List<T> {
   var rest = copy items
   _ = rest.remove(at)
   rest
+}
+
+// Whether a longer key becomes this one when it loses the part at a position.
+spec fn meets_at<K: Key>(longer: [K], at: Int, key: [K]) -> Bool {
+  0 <= at < longer.size and longer.without(at) == key
+}
+
+pub spec fn count_meeting<K: Key, V>(entries: [Entry<K, V>], at: Int, key: [K]) -> Int {
+  entries.count(entry => meets_at(entry.key, at, key))
+}
+
+proof fn occurs_once<T: Key>(items: [T], item: T) {
+  require every j in 0..items.size {
+    every i in 0..j { items[i] != items[j] }
+  }
+
+  claim items.count_of(item) == if items.has(item) { 1 } else { 0 }
+
+  if items.size > 0 {
+    occurs_once(items[..items.size - 1], item)
+    count_of_last(items, item)
+  }
 }
