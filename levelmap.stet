@@ -6,8 +6,8 @@ pub module
 part parts/grafting, parts/lining_up, parts/reshaping, parts/slicing
 
 import ./levels as naming {
-  are_distinct, check_distinct, check_none_missing, is_reordering, parts_at, pick, position_of,
-  positions_of,
+  are_among, are_distinct, check_distinct, check_none_missing, is_reordering, parts_at, pick,
+  position_of, positions_of,
 }
 import ./selections {
   fix_same_levels, free_levels, is_fixed, is_selection, moves_to, pattern_of, same_or_apart,
@@ -190,6 +190,16 @@ pub fn LevelMap.filter_map<K, V, U: Copy + Owned, E>(
   self,
   convert: fn([K], V) -> U? fails E,
 ) -> LevelMap<K, U> fails E {
+  claim if succeeds {
+    result.levels == @levels and every key: List<K> {
+      if @at(key) is some(value) {
+        convert(key, value) returns new_value and identical(result.at(key), new_value)
+      } else {
+        result.at(key) is none
+      }
+    }
+  }
+
   var path = List<K>()
   LevelMap { levels: @levels, root: @root.filter_map(edit path, convert) }
 }
@@ -198,10 +208,31 @@ pub fn LevelMap.map<K, V, U: Copy + Owned, E>(
   self,
   convert: fn([K], V) -> U fails E,
 ) -> LevelMap<K, U> fails E {
+  claim if succeeds {
+    result.levels == @levels and every key: List<K> {
+      if @at(key) is some(value) {
+        convert(key, value) returns new_value and identical(result.at(key), some(new_value))
+      } else {
+        result.at(key) is none
+      }
+    }
+  }
+
   @filter_map((key, value) => some(convert(key, value)))
 }
 
 pub fn LevelMap.filter<K, V, E>(self, keep: fn([K], V) -> Bool fails E) -> LevelMap<K, V> fails E {
+  claim if succeeds {
+    result.levels == @levels and every key: List<K> {
+      if @at(key) is some(value) {
+        keep(key, value) returns is_kept
+          and identical(result.at(key), if is_kept { some(value) } else { none })
+      } else {
+        result.at(key) is none
+      }
+    }
+  }
+
   @filter_map((key, value) => if keep(key, value) { some(value) } else { none })
 }
 

@@ -50,6 +50,9 @@ pub fn check_none_missing(names: [Text], levels: [Text]) fails LevelError {
 }
 
 pub fn pick<K: Copy + Owned>(key: [K], positions: [Size]) -> List<K> {
+  require every at in positions { at < key.size }
+  claim never panics
+
   positions.map(at => key[at])
 }
 

@@ -1,8 +1,8 @@
 // Rules about several calls, each proved on a function that makes those calls. The package's users
 // can't import this file.
-import ./levelmap { LevelMap }
+import ./levelmap { LevelError, LevelMap }
 import ./selections { is_selection }
-import ./levels { is_reordering, parts_at, reordering_is_undone }
+import ./levels { are_among, is_reordering, parts_at, reordering_is_undone }
 
 // Reordering the levels and putting them back restores the same entries.
 pub fn reorder_and_restore(map: LevelMap<Text, Int>, order: [Text]) -> LevelMap<Text, Int> {
@@ -60,4 +60,27 @@ pub fn add_totals(
   }
 
   map.graft_with(selection, slice, (a, b) => a.checked_add(b) else fail Overflow {})
+}
+
+// Whatever the combining function, a graft with one is only refused for levels that don't fit.
+pub fn graft_with_any<E>(
+  edit map: LevelMap<Text, Int>,
+  selection: [(Text, Text)],
+  slice: LevelMap<Text, Int>,
+  combine: fn(take Int, Int) -> Int fails E,
+) {
+  claim (fails LevelError) == not slice.fits_at(selection, map.levels)
+
+  map.graft_with(selection, slice, combine)
+}
+
+// Whatever the pairing function, lining up is only refused for a level that the deep map lacks.
+pub fn line_up_any<E>(
+  deep: LevelMap<Text, Int>,
+  shallow: LevelMap<Text, Int>,
+  pair: fn(Int, read Int?) -> Int fails E,
+) -> LevelMap<Text, Int> {
+  claim (fails LevelError) == not are_among(shallow.levels, deep.levels)
+
+  deep.line_up(shallow, pair)
 }

@@ -11,13 +11,38 @@ pub fn LevelMap.line_up<K, V, W: Copy + Owned, U: Copy + Owned, E>(
   shallow: LevelMap<K, W>,
   pair: fn(V, read W?) -> U fails E,
 ) -> LevelMap<K, U> fails LevelError | E {
+  claim if not are_among(shallow.levels, @levels) { fails LevelError }
+  claim if succeeds {
+    result.levels == @levels and every key: List<K> {
+      if @at(key) is some(value) {
+        partner = shallow.at(parts_at(@levels, key, shallow.levels))
+        pair(value, partner) returns paired and identical(result.at(key), some(paired))
+      } else {
+        result.at(key) is none
+      }
+    }
+  }
+
   positions = positions_of(shallow.levels, @levels)
+  prove every key: List<K> {
+    if @fits(key) {
+      pick(key, positions) == parts_at(@levels, key, shallow.levels)
+    }
+  }
+
   @map((key, value) => pair(value, shallow.root.get(pick(key, positions))))
 }
 
 // Returns the entries of this map that `deep.line_up` wouldn't use, since they have no partner.
 pub fn LevelMap.unmatched_in<K, V, W: Copy + Owned>(self, deep: LevelMap<K, W>) -> LevelMap<K, V>
     fails LevelError {
+  claim succeeds == are_among(@levels, deep.levels)
+  claim if succeeds {
+    result.levels == @levels and every key: List<K> {
+      result.at(key) is none or identical(result.at(key), @at(key))
+    }
+  }
+
   positions = positions_of(@levels, deep.levels)
   var matched = Set<List<K>>()
   deep.each((key, _) => { matched.add(pick(key, positions)) })

@@ -24,11 +24,33 @@ pub fn Tree.filter_map<K, V, U: Copy + Owned, E>(
     if succeeds and @has_depth(depth) { result.has_depth(depth) }
   }
 
+  claim if succeeds { path == old path }
+  claim if succeeds {
+    every key: List<K> {
+      if @at_below(path, key) is some(value) {
+        convert(key, value) returns new_value and identical(result.at_below(path, key), new_value)
+      } else {
+        result.at_below(path, key) is none
+      }
+    }
+  }
+
   var converted = Tree<K, U>.of(if @value is some(value) { convert(path, value) } else { none })
   for part, child in @children {
     invariant every done, _ in converted.children { not _rest.has(done) }
     invariant every depth: Size {
       if @has_depth(depth) { converted.has_depth(depth) }
+    }
+
+    invariant path == old path
+    invariant every key: List<K> {
+      is_to_come = key.size > path.size and _rest.has(key[path.size])
+      if not is_to_come and @at_below(path, key) is some(value) {
+        convert(key, value) returns new_value
+          and identical(converted.at_below(path, key), new_value)
+      } else {
+        converted.at_below(path, key) is none
+      }
     }
 
     path.push(part)
