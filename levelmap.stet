@@ -29,6 +29,22 @@ pub type LevelMap<K: Key + Copy + Owned, V: Copy + Owned> {
 // Two maps are equal if they have the same levels in the same order, and the same entries in any.
 LevelMap is Equal
 
+pub proof fn equal_means_same_entries<K: Key + Copy + Owned, V: Copy + Owned + Equal>(
+  a: LevelMap<K, V>,
+  b: LevelMap<K, V>,
+) {
+  spec agree = a.levels == b.levels and every key: List<K> { a.at(key) == b.at(key) }
+
+  claim (a == b) == agree
+
+  if agree { tree.agreeing_trees_are_equal(a.root, b.root, a.levels.size) }
+  if a == b {
+    prove every key: List<K> { a.at(key) == b.at(key) } by {
+      tree.equal_trees_agree(a.root, b.root, key)
+    }
+  }
+}
+
 pub type Entry<K, V> = tree.Entry<K, V>
 pub type LevelError = naming.LevelError
 
