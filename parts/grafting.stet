@@ -128,8 +128,6 @@ pub fn LevelMap.move(edit self, source: [(Text, K)], target: [(Text, K)])
 
   pattern = pattern_of(source, @levels)
   target_pattern = pattern_of(target, @levels)
-  proof selection_is_pattern(source, @levels, pattern)
-  proof selection_is_pattern(target, @levels, target_pattern)
   proof same_or_apart(source, target, @levels, pattern, target_pattern)
   if pattern == target_pattern { return }
 

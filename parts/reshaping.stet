@@ -34,6 +34,7 @@ pub fn LevelMap.reordered(self, levels: [Text]) -> LevelMap<K, V> fails LevelErr
     prove every key: List<K> {
       if @fits(key) and parts_at(@levels, key, levels) == new_key { key == entry.key }
     } by {
+      // Putting either key back gives that key.
       naming.reordering_is_undone(@levels, key, levels)
       naming.reordering_is_undone(@levels, entry.key, levels)
     }
@@ -315,8 +316,5 @@ proof fn occurs_once<T: Key>(items: [T], item: T) {
 
   claim items.count_of(item) == if items.has(item) { 1 } else { 0 }
 
-  if items.size > 0 {
-    occurs_once(items[..items.size - 1], item)
-    count_of_last(items, item)
-  }
+  if items.size > 0 { occurs_once(items[..items.size - 1], item) }
 }

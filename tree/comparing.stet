@@ -90,7 +90,6 @@ proof fn shares_branch<K: Key + Copy + Owned, V: Copy + Owned + Equal>(
     if child.at(key) is not none { b.children.has(part) }
   } by {
     prove a.at([part] + key) is not none
-    prove b.at([part] + key) is not none
   }
 }
 
@@ -99,9 +98,7 @@ proof fn has_an_entry<K: Key + Copy + Owned, V: Copy + Owned>(tree: Tree<K, V>, 
   decreases depth
   claim any key: List<K> { tree.at(key) is not none }
 
-  if tree.value is not none {
-    prove tree.at([]) is not none
-  } else {
+  if tree.value is none {
     first = tree.children.entry_list()[0]
     has_an_entry(first.value, depth - 1)
     prove every key: List<K> {
