@@ -84,3 +84,14 @@ pub fn line_up_any<E>(
 
   deep.line_up(shallow, pair)
 }
+
+// Whatever the combining function, a collapse is only refused for a level that the map lacks.
+pub fn collapse_any<E>(
+  map: LevelMap<Text, Int>,
+  name: Str,
+  combine: fn(take Int, Int) -> Int fails E,
+) -> LevelMap<Text, Int> {
+  claim (fails LevelError) == not map.levels.has(name)
+
+  map.collapsed(name, combine)
+}

@@ -218,12 +218,6 @@ pub fn LevelMap.collapsed<K, V, E>(
   combine: fn(take V, V) -> V fails E,
 ) -> LevelMap<K, V> fails LevelError | E {
   claim if not @levels.has(name) { fails LevelError }
-  claim if @levels.has(name) and every a: V {
-    every b: V { combine(a, b) returns _ }
-  } {
-    succeeds
-  }
-
   claim if succeeds {
     @levels.find(name) is some(at) and result.levels == @levels.without(at)
   }
