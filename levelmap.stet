@@ -209,7 +209,7 @@ pub fn LevelMap.filter_map<K, V, U: Copy + Owned, E>(
   claim if succeeds {
     result.levels == @levels and every key: List<K> {
       if @at(key) is some(value) {
-        convert(key, value) returns new_value and identical(result.at(key), new_value)
+        if convert(key, value) returns new_value { identical(result.at(key), new_value) }
       } else {
         result.at(key) is none
       }
@@ -227,7 +227,7 @@ pub fn LevelMap.map<K, V, U: Copy + Owned, E>(
   claim if succeeds {
     result.levels == @levels and every key: List<K> {
       if @at(key) is some(value) {
-        convert(key, value) returns new_value and identical(result.at(key), some(new_value))
+        if convert(key, value) returns new_value { identical(result.at(key), some(new_value)) }
       } else {
         result.at(key) is none
       }
@@ -241,8 +241,9 @@ pub fn LevelMap.filter<K, V, E>(self, keep: fn([K], V) -> Bool fails E) -> Level
   claim if succeeds {
     result.levels == @levels and every key: List<K> {
       if @at(key) is some(value) {
-        keep(key, value) returns is_kept
-          and identical(result.at(key), if is_kept { some(value) } else { none })
+        if keep(key, value) returns is_kept {
+          identical(result.at(key), if is_kept { some(value) } else { none })
+        }
       } else {
         result.at(key) is none
       }

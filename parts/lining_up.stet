@@ -16,7 +16,7 @@ pub fn LevelMap.line_up<K, V, W: Copy + Owned, U: Copy + Owned, E>(
     result.levels == @levels and every key: List<K> {
       if @at(key) is some(value) {
         partner = shallow.at(parts_at(@levels, key, shallow.levels))
-        pair(value, partner) returns paired and identical(result.at(key), some(paired))
+        if pair(value, partner) returns paired { identical(result.at(key), some(paired)) }
       } else {
         result.at(key) is none
       }

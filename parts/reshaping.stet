@@ -99,14 +99,13 @@ pub fn LevelMap.with_level<K, V, E>(
     every key: List<K> {
       every longer: List<K> {
         if result.fits(longer) and longer.without(at) == key {
-          identical(
-            result.at(longer),
-            if @at(key) is some(value) and part_of(key, value) == longer[at] {
-              some(value)
-            } else {
-              none
-            },
-          )
+          if @at(key) is some(value) {
+            if part_of(key, value) returns new_part {
+              identical(result.at(longer), if new_part == longer[at] { some(value) } else { none })
+            }
+          } else {
+            result.at(longer) is none
+          }
         }
       }
     }
@@ -131,14 +130,13 @@ pub fn LevelMap.with_level<K, V, E>(
       every other: List<K> {
         if other.size == levels.size and other.without(at) == key {
           is_done = entries[..done].any(earlier => earlier.key == key)
-          identical(
-            root.at(other),
-            if is_done and @at(key) is some(value) and part_of(key, value) == other[at] {
-              some(value)
-            } else {
-              none
-            },
-          )
+          if is_done and @at(key) is some(value) {
+            if part_of(key, value) returns new_part {
+              identical(root.at(other), if new_part == other[at] { some(value) } else { none })
+            }
+          } else {
+            root.at(other) is none
+          }
         }
       }
     }

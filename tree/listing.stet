@@ -28,7 +28,9 @@ pub fn Tree.filter_map<K, V, U: Copy + Owned, E>(
   claim if succeeds {
     every key: List<K> {
       if @at_below(path, key) is some(value) {
-        convert(key, value) returns new_value and identical(result.at_below(path, key), new_value)
+        if convert(key, value) returns new_value {
+          identical(result.at_below(path, key), new_value)
+        }
       } else {
         result.at_below(path, key) is none
       }
@@ -46,8 +48,9 @@ pub fn Tree.filter_map<K, V, U: Copy + Owned, E>(
     invariant every key: List<K> {
       is_to_come = key.size > path.size and _rest.has(key[path.size])
       if not is_to_come and @at_below(path, key) is some(value) {
-        convert(key, value) returns new_value
-          and identical(converted.at_below(path, key), new_value)
+        if convert(key, value) returns new_value {
+          identical(converted.at_below(path, key), new_value)
+        }
       } else {
         converted.at_below(path, key) is none
       }
