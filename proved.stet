@@ -1,6 +1,6 @@
 // Rules about several calls, each proved on a function that makes those calls. The package's users
 // can't import this file.
-import ./levelmap { LevelError, LevelMap }
+import ./levelmap { LevelError, LevelMap, WrongKeySize }
 import ./selections { is_selection }
 import ./levels { are_among, is_reordering, parts_at, reordering_is_undone }
 
@@ -94,4 +94,26 @@ pub fn collapse_any<E>(
   claim (fails LevelError) == not map.levels.has(name)
 
   map.collapsed(name, combine)
+}
+
+// The package itself only passes particular functions to `filter_map` and `map`. This passes any,
+// so that their claims are proved for all.
+pub fn convert_any<E>(
+  map: LevelMap<Text, Int>,
+  first: fn([Text], Int) -> Int? fails E,
+  second: fn([Text], Int) -> Int fails E,
+) -> LevelMap<Text, Int> {
+  // Neither makes up a key.
+  claim if succeeds {
+    every key: List<Text> { result.at(key) is none or map.at(key) is not none }
+  }
+
+  map.filter_map(first).map(second)
+}
+
+// Whatever the change, an update is only refused for a key of the wrong size.
+pub fn update_any<E>(edit map: LevelMap<Text, Int>, key: [Text], change: fn(edit Int) fails E) {
+  claim (fails WrongKeySize) == not map.fits(key)
+
+  map.update(key, 0, change)
 }
