@@ -69,15 +69,40 @@ Entries come a branch at a time. Branches are in the order that they were added,
 A call on one key takes a hash lookup for each level. Cutting at the outermost levels, and grafting where there's no branch yet, move whole branches without visiting them. Changing the levels copies every entry. On a million entries in three levels, no call took more than about a second (test/large.stet).
 
 ## What's proved
-- No call leaves an empty branch, or a key with the wrong number of parts.
-- `count` is the number of `entries` under its prefix, and `entries` has each entry exactly once.
-- `put` and `remove` change the entry that they name, and no other.
-- `reordered` accepts any order of the levels, and keeps each value under the same named parts. Putting the levels back restores the same entries.
-- `graft` never overwrites an entry. If the levels fit, it either adds all of the slice, or changes nothing and lists each colliding key once.
+Of every map:
+- No call leaves an empty branch, or a key with the wrong number of parts. No call but `rename` changes the levels of the map that it's called on.
+- `entries` has each entry exactly once. `size`, `is_empty` and `count` agree with it, and `children` lists each part that has entries under it once, with their true number.
+- `==` is true just when two maps have the same levels in the same order, and the same entries.
+
+Of entries:
+- `get` and `has` find an entry just when it's there. `put`, `remove` and `update` change the entry that they name, and no other. All five refuse a key just when it's the wrong size, and then change nothing.
+- `update` stores what `change` makes of the value, or of `initial`. If `change` fails, no entry is lost or added.
+- `map`, `filter` and `filter_map` give what their function says for each entry, and nothing else.
+
+Of slices:
 - `slice` and `cut` return just the selected entries, and `cut` removes just those. Grafting a cut back always succeeds, and restores the same entries.
-- If `graft_with` succeeds, it has combined the values that collided and kept the rest. If it or `move` fails, the map is unchanged.
-- If `without_level` succeeds, it has kept every entry.
+- `graft` never overwrites an entry. If the levels fit, it either adds all of the slice, or changes nothing and lists each colliding key once.
+- `graft_with` combines the values that collide and keeps the rest. It's only refused if the levels don't fit. If it's refused or `combine` fails, the map is unchanged.
+- `move` loses and overwrites nothing. If both selections fix the same levels, it either takes each selected entry to its new key and leaves the rest, or changes nothing and lists each colliding key once. Otherwise it's refused, and changes nothing.
 
-The proofs are checked for Int values under Text or Int keys, and for the functions that this project passes in. They cover calls that return, and so don't rule out a panic, such as running out of stack with tens of thousands of levels.
+Of levels:
+- `reordered` accepts any order of the levels and `swapped` any two, and both keep each value under the same named parts. Putting the levels back restores the same entries.
+- `with_level` puts the level where it's asked to, and each value under its old key with the part that `part_of` gave.
+- `without_level` either keeps every entry, or lists once each shorter key that entries would share.
+- `collapsed` gives each shorter key the values that meet there, combined in the order of `entries`, and has no other keys.
+- `rename` gives exactly the new name to the level that's named, and changes nothing else.
+- `line_up` gives each of the deep map's keys `pair` of its value and its partner by level name, and has no other keys. `unmatched_in` only gives entries of the shallow map.
+- Each of these is refused with a `LevelError` just when a name is unknown, repeated or missing, even if a map is empty.
 
-The rest is only tested: what `update`, `children`, `each`, `map`, `filter`, `filter_map`, `move`, `swapped`, `with_level`, `collapsed`, `rename`, `line_up` and `unmatched_in` give, and when `graft_with` and `without_level` are refused. tests/ has examples, and compares generated runs of calls with a plain list of rows.
+### Where the proofs stop
+- They're checked for Int values under Int or Text keys. Your own function may be any that has no effects, and that doesn't itself fail with one of this package's failures. test/other_types.stet has the calls that it makes proved for variant keys and list values too.
+- They cover calls that return, and so don't rule out a panic, such as running out of stack with tens of thousands of levels.
+- Nothing above relies on a check at run time.
+
+### What's only tested
+- Which entries `unmatched_in` gives, and what `each` visits.
+- The order of `entries` and `children`.
+- Which name a `LevelError` holds and why, and the numbers in a `WrongKeySize`.
+- That a call stops at your function's first failure and passes it on, and that a failed `update` keeps what it did to an existing value.
+
+tests/ has examples, and compares generated runs of calls with a plain list of rows. Those runs include bad level names, keys of the wrong size and functions that fail. Speed is only measured, by test/large.stet, and the wording of the failures' messages isn't checked.
