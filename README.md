@@ -97,7 +97,6 @@ Of levels:
 ### Where the proofs stop
 - They're checked for Int values under Int or Text keys. Your own function may be any that has no effects, and that doesn't itself fail with one of this package's failures. test/other_types.stet has the calls that it makes proved for variant keys and list values too.
 - They cover calls that return, and so don't rule out a panic, such as running out of stack with tens of thousands of levels.
-- Nothing above relies on a check at run time.
 
 ### What's only tested
 - Which entries `unmatched_in` gives, and what `each` visits.
