@@ -17,6 +17,7 @@
 ## Other rules
 - Two entries with the same key collide even if their values are equal.
 - A graft or a move lists its collisions as the whole keys of the map that it would change. Removing a level lists the shorter keys.
+- A `Collisions` message lists the first ten keys, and says how many there are if that isn't all. Its `keys` has every one. If the key type can't be printed, there's no message.
 - Reading with a key of the wrong size is refused, and isn't treated as a missing entry. A prefix may have any size up to a whole key's.
 - A selection that matches nothing gives an empty slice, and grafting an empty slice adds no branch.
 - Level names are checked even if a map is empty or a selection matches nothing. A move's source and target have to fix the same levels.

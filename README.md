@@ -62,7 +62,7 @@ A *selection*, such as `[("product", "tea")]`, fixes the part at any of the leve
 | `deep.line_up(shallow, pair)` | A new map with `pair(value, partner)` at each of `deep`'s keys. The partner is the shallow value whose key agrees by level name, or none. |
 | `shallow.unmatched_in(deep)` | The shallow entries that are nobody's partner. |
 
-A call that's refused changes nothing. It fails with `WrongKeySize`, with a `LevelError` for a name that's `:unknown`, `:repeated` or `:missing`, or with `Collisions { keys }`. Your own functions may fail too, and their failures pass through.
+A call that's refused changes nothing. It fails with `WrongKeySize`, with a `LevelError` for a name that's `:unknown`, `:repeated` or `:missing`, or with `Collisions { keys }`. That one's message shows keys, so catch it if yours mustn't reach a log. Your own functions may fail too, and their failures pass through.
 
 Entries come a branch at a time. Branches are in the order that they were added, except that when one vanishes, its last sibling takes its place. `collapsed` combines in that order, and `==` ignores it.
 
@@ -101,7 +101,7 @@ Of levels:
 ### What's only tested
 - Which entries `unmatched_in` gives, and what `each` visits.
 - The order of `entries` and `children`.
-- Which name a `LevelError` holds and why, and the numbers in a `WrongKeySize`.
+- Which name a `LevelError` holds and why, the numbers in a `WrongKeySize`, and the failures' messages.
 - That a call stops at your function's first failure and passes it on, and that a failed `update` keeps what it did to an existing value.
 
-tests/ has examples, and compares generated runs of calls with a plain list of rows. Those runs include bad level names, keys of the wrong size and functions that fail. Speed is only measured, by test/large.stet, and the wording of the failures' messages isn't checked.
+tests/ has examples, and compares generated runs of calls with a plain list of rows. Those runs include bad level names, keys of the wrong size and functions that fail. test/installed.sh runs the example above in a program that has added the package. Speed is only measured, by test/large.stet.

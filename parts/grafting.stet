@@ -6,6 +6,16 @@ part of levelmap
 // Entries would have been overwritten. This has each of their keys once.
 pub data Collisions<K> { keys: List<List<K>> }
 
+// A merge can collide at millions of keys, which is too many for a line of a log.
+const max_keys_shown = 10
+
+Collisions<K: Shown> is Shown {
+  fn text(self) -> LogLine {
+    if @keys.size <= max_keys_shown { return "entries would be overwritten at {@keys}" }
+    "entries would be overwritten at {@keys.size} keys, starting with {@keys[..max_keys_shown]}"
+  }
+}
+
 // Adds the slice's entries. If any of their keys is taken, it adds none and lists all of those
 // keys.
 pub fn LevelMap.graft(edit self, selection: [(Text, K)], take slice: LevelMap<K, V>)
