@@ -61,3 +61,11 @@ test "the other refusals say what was wrong" {
   expect message_of(() => _ = sales.has(["north"]))
     == "a key of size 1 doesn't fit a map of depth 3"
 }
+
+test "a move whose source leaves out a level says so, as it does of its target" {
+  var sales = sample_sales()
+  store: List<(Text, Text)> = [("store", "york")]
+  both: List<(Text, Text)> = [("region", "south"), ("store", "bath")]
+  expect message_of(() => sales.move(both, store)) == "the level region is left out"
+  expect message_of(() => sales.move(store, both)) == "the level region is left out"
+}
