@@ -20,7 +20,7 @@
 - A `Collisions` message lists the first ten keys, and says how many there are if that isn't all. Its `keys` has every one. If the key type can't be printed, there's no message.
 - Reading with a key of the wrong size is refused, and isn't treated as a missing entry. A prefix may have any size up to a whole key's.
 - A selection that matches nothing gives an empty slice, and grafting an empty slice adds no branch.
-- Level names are checked even if a map is empty or a selection matches nothing. A move's source and target have to fix the same levels.
+- Level names are checked even if a map is empty or a selection matches nothing. A move's source and target have to fix the same levels, and a level that only one of them fixes is `:missing`.
 - Moving a slice to where it is, swapping a level with itself and renaming a level to its own name all succeed, and change nothing.
 - Level names are compared exactly, so "Store" isn't "store".
 - If the function that's passed to `update` fails, a new entry isn't added, but what it did to an existing value stays.

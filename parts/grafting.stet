@@ -140,8 +140,11 @@ pub fn LevelMap.move(edit self, source: [(Text, K)], target: [(Text, K)])
   target_pattern = pattern_of(target, @levels)
   proof same_or_apart(source, target, @levels, pattern, target_pattern)
   if pattern == target_pattern { return }
+  for at, level in @levels {
+    if (pattern[at] is none) != (target_pattern[at] is none) { fail LevelError.missing(level) }
+  }
 
-  // The graft only succeeds if both fix the same levels, so the cut can't take what it added.
+  // They fix the same levels and differ at one, so the cut can't take what the graft added.
   slice = @slice(source)
   prove slice.fits_at(target, @levels) == fix_same_levels(source, target, @levels)
   @graft(target, slice)

@@ -81,7 +81,7 @@ test "a move that's refused, or goes nowhere, removes nothing" {
     keys: [["north", "york", "tea"]],
   }
 
-  expect sales.move([("store", "leeds")], [("region", "west")]) fails :repeated("region")
+  expect sales.move([("store", "leeds")], [("region", "west")]) fails :missing("region")
   sales.move([("store", "leeds"), ("product", "tea")], [("product", "tea"), ("store", "leeds")])
   expect lines(sales) == lines(sample_sales())
 }
@@ -89,8 +89,8 @@ test "a move that's refused, or goes nowhere, removes nothing" {
 test "a move's target has to fix the same levels, even if its source matches nothing" {
   var sales = sample_sales()
   source: List<(Text, Text)> = [("store", "truro")]
-  expect sales.move(source, [("region", "west")]) fails :repeated("region")
-  expect sales.move(source, [("store", "hull"), ("product", "tea")]) fails :repeated("product")
+  expect sales.move(source, [("region", "west")]) fails :missing("region")
+  expect sales.move(source, [("store", "hull"), ("product", "tea")]) fails :missing("product")
   expect sales.move(source, []) fails :missing("store")
   expect sales.move(source, [("shop", "hull")]) fails :unknown("shop")
   sales.move(source, [("store", "leeds")])

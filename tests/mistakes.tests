@@ -98,7 +98,6 @@ fn repeat_level(edit map: Subject, model: Model, call: Call) {
 
   // The slice has a level that the selection fixes too.
   expect_graft_refused(edit map, fixed, free_in(model, others), call.plan, refusal)
-  expect map.move(others, fixed) fails LevelError(error) and error == refusal
 }
 
 fn leave_out_level(edit map: Subject, model: Model, call: Call) {
@@ -111,6 +110,7 @@ fn leave_out_level(edit map: Subject, model: Model, call: Call) {
   (others, fixed) = selections_around(level, model, call)
   expect_graft_refused(edit map, others, free_in(model, fixed), call.plan, refusal)
   expect map.move(fixed, others) fails LevelError(error) and error == refusal
+  expect map.move(others, fixed) fails LevelError(error) and error == refusal
 }
 
 // A selection that leaves this level free, and the same one with the level fixed.
