@@ -91,7 +91,7 @@ Of levels:
 - `without_level` either keeps every entry, or lists once each shorter key that entries would share.
 - `collapsed` gives each shorter key the values that meet there, combined in the order of `entries`, and has no other keys.
 - `rename` gives exactly the new name to the level that's named, and changes nothing else.
-- `line_up` gives each of the deep map's keys `pair` of its value and its partner by level name, and has no other keys. `unmatched_in` only gives entries of the shallow map.
+- `line_up` gives each of the deep map's keys `pair` of its value and its partner by level name, and has no other keys. `unmatched_in` gives just the shallow entries that are nobody's partner.
 - Each of these is refused with a `LevelError` just when a name is unknown, repeated or missing, even if a map is empty.
 
 ### Where the proofs stop
@@ -99,7 +99,7 @@ Of levels:
 - They cover calls that return, and so don't rule out a panic, such as running out of stack with tens of thousands of levels.
 
 ### What's only tested
-- Which entries `unmatched_in` gives, and what `each` visits.
+- What `each` visits.
 - The order of `entries` and `children`.
 - Which name a `LevelError` holds and why, the numbers in a `WrongKeySize`, and the failures' messages.
 - That a call stops at your function's first failure and passes it on, and that a failed `update` keeps what it did to an existing value.

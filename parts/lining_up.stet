@@ -39,12 +39,16 @@ pub fn LevelMap.unmatched_in<K, V, W: Copy + Owned>(self, deep: LevelMap<K, W>) 
   claim succeeds == are_among(@levels, deep.levels)
   claim if succeeds {
     result.levels == @levels and every key: List<K> {
-      result.at(key) is none or identical(result.at(key), @at(key))
+      has_partner = any other: List<K> {
+        deep.at(other) is not none and parts_at(deep.levels, other, @levels) == key
+      }
+
+      identical(result.at(key), if has_partner { none } else { @at(key) })
     }
   }
 
   positions = positions_of(@levels, deep.levels)
-  var matched = Set<List<K>>()
-  deep.each((key, _) => { matched.add(pick(key, positions)) })
+  var matched = Set<List<K>>(), path = List<K>()
+  deep.root.pick_from_keys(edit path, positions, edit matched)
   @filter((key, _) => not matched.has(key))
 }

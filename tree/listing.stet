@@ -132,6 +132,39 @@ fn Tree.list_entries(self, edit path: List<K>, edit entries: List<Entry<K, V>>) 
   }
 }
 
+// Adds to a set the parts that each key has at these positions, with `path` in front of that key.
+// Like `list_entries`, it does its own walk so that a proof can follow it.
+pub fn Tree.pick_from_keys(self, edit path: List<K>, positions: [Size], edit picked: Set<List<K>>) {
+  claim path == old path
+  claim every parts: List<K> {
+    picked.has(parts)
+      == ((old picked).has(parts) or any key: List<K> {
+        @at_below(path, key) is not none and has_parts(key, positions, parts)
+      })
+  }
+
+  if @value is not none { picked.add(pick(path, positions)) }
+  for part, child in @children {
+    invariant path == old path
+    invariant every parts: List<K> {
+      picked.has(parts)
+        == ((old picked).has(parts) or any key: List<K> {
+          is_to_come = key.size > path.size and _rest.has(key[path.size])
+          not is_to_come and @at_below(path, key) is not none and has_parts(key, positions, parts)
+        })
+    }
+
+    path.push(part)
+    child.pick_from_keys(edit path, positions, edit picked)
+    _ = path.pop()
+  }
+}
+
+spec fn has_parts<K: Key>(key: [K], positions: [Size], parts: [K]) -> Bool {
+  parts.size == positions.size
+    and every i, at in positions { at < key.size and parts[i] == key[at] }
+}
+
 // The next three speak of whole keys, for a tree that's the branch at `path` of a larger one.
 spec fn Tree.at_below(self, path: [K], key: [K]) -> V? {
   if path.is_prefix_of(key) { @at(key[path.size..]) } else { none }

@@ -3,6 +3,8 @@
 
 part comparing, listing, merging, selecting
 
+import ../levels { pick }
+
 // A branch and all that's below it. `value` is the entry whose key ends here.
 pub type Tree<K: Key + Copy + Owned, V: Copy + Owned> {
   value: V?,
