@@ -33,14 +33,18 @@ pub fn cut_and_restore(edit map: LevelMap<Text, Int>, selection: [(Text, Text)])
 }
 
 // Adding a level and removing it again leaves the same levels, and as many entries as there were.
+// Even if `part_of` can fail, a LevelError means a name that's taken or a place that doesn't exist.
 pub fn add_and_remove_level<E>(
   map: LevelMap<Text, Int>,
   name: Str,
   part_of: fn([Text], Int) -> Text fails E,
+  above: Str?,
 ) -> LevelMap<Text, Int> {
+  claim (fails LevelError)
+    == (map.levels.has(name) or (above is some(level) and not map.levels.has(level)))
   claim if succeeds { result.size() == map.size() and result.levels == map.levels }
 
-  map.with_level(name, part_of).without_level(name)
+  map.with_level(name, part_of, above).without_level(name)
 }
 
 pub data Overflow {}
