@@ -4,6 +4,8 @@
 - The spec doesn't say whether the levels of one map may have different key types. Here they share one, since levels are moved by name at run time. A variant serves for a mix.
 - It says that levels can be "removed", and also collapsed with a combining function. Here those are two calls. Removing a level is refused, like a graft, if entries would collide.
 - It doesn't say what lining up does with an entry that has no partner. Here every entry of the deeper map is kept, and a second call finds the shallow entries that nothing matched.
+- It says that a refusal "lists the collisions", but not whether keys may reach a log. Here the message shows them. If keys can be private, it could give just their number.
+- It doesn't say what a combining function that fails should leave. Here `graft_with` leaves the map as it was, for which it copies each value that it combines. So growing one list by many grafts takes quadratic time. Combining in place would be linear, but a failure would leave the graft half done.
 
 ## Rules that must always hold
 1. I never find an empty branch, whatever I did to the map.

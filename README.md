@@ -66,7 +66,14 @@ A call that's refused changes nothing. It fails with `WrongKeySize`, with a `Lev
 
 Entries come a branch at a time. Branches are in the order that they were added, except that when one vanishes, its last sibling takes its place. `collapsed` combines in that order, and `==` ignores it.
 
-A call on one key takes a hash lookup for each level. Cutting at the outermost levels, and grafting where there's no branch yet, move whole branches without visiting them. Changing the levels copies every entry. On a million entries in three levels, no call took more than about a second (test/large.stet).
+## Costs
+- A call on one key takes a hash lookup for each level.
+- Cutting at the outermost levels moves whole branches without visiting them. So does grafting there, where there's no branch yet, if the slice's levels are in the map's order. `slice` and `move` copy the entries that they select, and changing the levels copies every entry.
+- `graft_with` copies each existing value that it combines, so that a failure can leave the map as it was. To grow one large value a little at a time, use `update`.
+- Like a Map, a branch keeps the room that it once needed until it vanishes, and so does a copy or a slice of it. `filter` makes a map without that room.
+- Checking level names takes time in the square of their number, which shows at thousands of levels.
+
+On 100 × 100 × 100 entries, no call took more than about a second (test/large.stet).
 
 ## What's proved
 Of every map:
@@ -95,8 +102,8 @@ Of levels:
 - Each of these is refused with a `LevelError` just when a name is unknown, repeated or missing, even if a map is empty.
 
 ### Where the proofs stop
-- They're checked for Int values under Int or Text keys. Your own function may be any that has no effects, and that doesn't itself fail with one of this package's failures. test/other_types.stet has the calls that it makes proved for variant keys and list values too.
-- They cover calls that return, and so don't rule out a panic, such as running out of stack with tens of thousands of levels.
+- They're checked for Int values under Int or Text keys. Your own function may be any that has no effects, changes no variable outside it, and doesn't itself fail with one of this package's failures. test/other_types.stet has the calls that it makes proved for variant keys and list values too.
+- They cover calls that return, and so don't rule out a panic, such as running out of stack, since a call recurses for each level.
 
 ### What's only tested
 - What `each` visits.
