@@ -1,11 +1,7 @@
 # Notes
 
 ## Open questions
-- The spec doesn't say whether the levels of one map may have different key types. Here they share one, since levels are moved by name at run time. A variant serves for a mix.
-- It says that levels can be "removed", and also collapsed with a combining function. Here those are two calls. Removing a level is refused, like a graft, if entries would collide.
-- It doesn't say what lining up does with an entry that has no partner. Here every entry of the deeper map is kept, and a second call finds the shallow entries that nothing matched.
-- It says that a refusal "lists the collisions", but not whether keys may reach a log. Here the message shows them. If keys can be private, it could give just their number.
-- It doesn't say what a combining function that fails should leave. Here `graft_with` leaves the map as it was, for which it copies each value that it combines. So growing one list by many grafts takes quadratic time. Combining in place would be linear, but a failure would leave the graft half done.
+None.
 
 ## Rules that must always hold
 1. I never find an empty branch, whatever I did to the map.
@@ -15,8 +11,15 @@
 5. A call that's refused leaves my map as it was.
 6. A change touches only the entries that I named, and a slice that I cut out and graft back loses nothing.
 7. Every key has exactly one part for each level, and levels are matched by name, never by position.
+8. Every entry is counted exactly once in each total, row and cell that covers it, and in no other.
+9. Whatever the order and limits, a report's grand total counts the whole map, and a row's count is the sum of those directly beneath it, if any, and of its cells', if any.
 
 ## Other rules
+- The levels of one map share one key type. A variant serves for a mix.
+- Removing a level and collapsing one are two calls. Removing is refused, like a graft, if entries would collide.
+- Lining up keeps every entry of the deeper map, with a partner or without. A second call finds the shallow entries that nothing matched.
+- Keys may reach a log: a refusal's message shows the ones that collide.
+- If its combining function fails, `graft_with` leaves the map as it was, even though that takes a copy of each value that it combines.
 - Two entries with the same key collide even if their values are equal.
 - A graft or a move lists its collisions as the whole keys of the map that it would change. Removing a level lists the shorter keys.
 - A `Collisions` message lists the first ten keys, and says how many there are if that isn't all. Its `keys` has every one. If the key type can't be printed, there's no message.
@@ -26,3 +29,7 @@
 - Moving a slice to where it is, swapping a level with itself and renaming a level to its own name all succeed, and change nothing.
 - Level names are compared exactly, so "Store" isn't "store".
 - If the function that's passed to `update` fails, a new entry isn't added, but what it did to an existing value stays.
+- If the names given to `totals` or `report` have several mistakes, an unknown name is reported before a repeated one, and that before a missing one. So a limit on a name that the map lacks is `:unknown`.
+- A level that `totals` is told to keep twice is `:repeated`.
+- A report summarizes every sibling before it applies a limit. So a step can fail on a summary that the report wouldn't have shown.
+- A row has a cell in the "others" column for the parts that the whole report left out, however they rank in that row. An "others" row has cells like any other.
