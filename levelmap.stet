@@ -3,12 +3,13 @@
 
 pub module
 
-part parts/grafting, parts/lining_up, parts/reshaping, parts/slicing
+part parts/grafting, parts/lining_up, parts/reporting, parts/reshaping, parts/slicing
 
 import ./levels as naming {
-  are_among, are_distinct, check_distinct, check_none_missing, is_reordering, parts_at, pick,
-  position_of, positions_of,
+  are_among, are_distinct, check_distinct, check_known, check_none_missing, is_reordering, parts_at,
+  pick, position_of, positions_of,
 }
+import ./reports/summaries { borrowed, summarize }
 import ./selections {
   fix_same_levels, free_levels, is_fixed, is_selection, moves_to, pattern_of, same_or_apart,
   selection_is_pattern, selects,

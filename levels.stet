@@ -43,6 +43,10 @@ pub fn positions_of(names: [Text], levels: [Text]) -> List<Size> fails LevelErro
   names.map(name => position_of(name, levels))
 }
 
+pub fn check_known(names: [Text], levels: [Text]) fails LevelError {
+  if names.first_where(name => not levels.has(name)) is some(name) { fail :unknown(name) }
+}
+
 pub fn check_none_missing(names: [Text], levels: [Text]) fails LevelError {
   claim succeeds == are_among(levels, names)
 

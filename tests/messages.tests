@@ -1,6 +1,6 @@
 // What a refusal says when a caller prints it, or lets it reach the log.
 import levelmap { LevelMap }
-import ./samples { sample_sales }
+import ./samples { add, sample_sales }
 
 fn message_of<E: Shown>(call: fn() fails E) -> Text? {
   call() catch e { return "{e}" }
@@ -50,6 +50,7 @@ test "each call that takes a level's name says which one it doesn't know" {
   expect message_of(() => sales.rename("shop", "outlet")) == unknown
   expect message_of(() => _ = sales.line_up(shops, (_, _) => 0)) == unknown
   expect message_of(() => _ = shops.unmatched_in(sales)) == unknown
+  expect message_of(() => _ = sales.totals(["shop"], 0, add)) == unknown
 }
 
 test "the other refusals say what was wrong" {

@@ -23,6 +23,7 @@ test "a LevelError names a mistake that the caller made" (
   expect_fair(levels, [names], () => _ = map.slice(source))
   expect_fair(levels, [names], () => _ = map.cut(source))
   expect_fair(levels, [names], () => _ = map.reordered(names))
+  expect_fair(levels, [names], () => _ = map.totals(names, 0, (_, _, _) => 0))
   expect_fair(levels, [names + slice.levels], () => map.graft(source, slice))
   expect_fair(levels, [names + slice.levels], () => map.graft_with(source, slice, (a, _) => a))
   expect_fair(levels, [names, more], () => map.move(source, target))

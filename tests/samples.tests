@@ -9,6 +9,24 @@ pub fn sample_sales() -> LevelMap<Text, Int> {
   sales
 }
 
+pub fn monthly_sales() -> LevelMap<Text, Int> {
+  var sales = no_monthly_sales()
+  sales.put(["north", "leeds", "jan"], 5)
+  sales.put(["north", "leeds", "feb"], 3)
+  sales.put(["north", "york", "jan"], 7)
+  sales.put(["north", "hull", "feb"], 8)
+  sales.put(["north", "hull", "mar"], 1)
+  sales.put(["south", "bath", "jan"], 4)
+  sales.put(["south", "bath", "mar"], 30)
+  sales.put(["west", "truro", "feb"], 2)
+  sales
+}
+
+pub fn no_monthly_sales() -> LevelMap<Text, Int> { LevelMap.new(["region", "store", "month"]) }
+
+// The step for a sum.
+pub fn add(take sum: Int, _key: [Text], sold: Int) -> Int { sum + sold }
+
 // The entries in their order, each written like "north/leeds/tea 5".
 pub fn lines<V: Copy + Owned + Shown>(map: LevelMap<Text, V>) -> List<Text> {
   map.entries().map(entry => "{entry.key.join("/")} {entry.value}")
