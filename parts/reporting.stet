@@ -3,6 +3,11 @@
 
 part of levelmap
 
+pub type Report<K, S> = report.Report<K, S>
+pub type Row<K, S> = report.Row<K, S>
+pub type Heading<K> = report.Heading<K>
+pub type Sibling<K, S> = report.Sibling<K, S>
+
 // Returns a map with just these levels, in this order, and a summary wherever there are entries.
 pub fn LevelMap.totals<K, V, S: Copy + Owned, E>(
   self,
@@ -21,3 +26,22 @@ pub fn LevelMap.totals<K, V, S: Copy + Owned, E>(
 
   LevelMap { levels, root }
 }
+
+// Returns a grand total, and beneath it rows for the levels in `down`. Siblings come in the order
+// of their first entries, unless `order(level, a, b)` says that `a` goes before `b`. It has to be
+// false for a tie. A limit keeps that many siblings, and makes one `:others` of the rest.
+pub fn LevelMap.report<K, V, S: Copy + Owned, E>(
+  self,
+  down: [Text],
+  start: S,
+  step: fn(take S, [K], V) -> S fails E,
+  limits: [(Text, Size)] = [],
+  order: fn(Str, Sibling<K, S>, Sibling<K, S>) -> Bool fails E = all_tied,
+) -> Report<K, S> fails LevelError | E {
+  shown = shown_levels(down, limits, @levels)
+  entries = @entries()
+  Report { rows: rows_from([], borrowed(entries), shown, start, step, order) }
+}
+
+// The order that leaves siblings as their first entries come.
+pub fn all_tied<K, S>(_level: Str, _a: Sibling<K, S>, _b: Sibling<K, S>) -> Bool { false }

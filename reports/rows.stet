@@ -1,0 +1,30 @@
+// Makes a report's rows.
+import ../tree/tree { Entry }
+import ./layout { ShownLevel }
+import ./ranking { rank }
+import ./report { Heading, Row, Sibling }
+import ./summaries { summarize }
+
+// Returns the row that has these parts and covers these entries, and then all that are beneath it.
+pub fn rows_from<K: Key + Copy + Owned, V, S: Copy + Owned, E>(
+  parts: [Heading<K>],
+  entries: [read Entry<K, V>],
+  down: [ShownLevel],
+  start: S,
+  step: fn(take S, [K], V) -> S fails E,
+  order: fn(Str, Sibling<K, S>, Sibling<K, S>) -> Bool fails E,
+) -> List<Row<K, S>> fails E {
+  decreases down.size - parts.size
+
+  var rows: List<Row<K, S>> = [
+    Row { parts, count: entries.size, summary: summarize(entries, start, step) },
+  ]
+  if parts.size >= down.size or parts.last() is some(:others) { return rows }
+
+  ranking = rank(entries, down[parts.size], start, step, order)
+  for (heading, covered) in ranking.split(entries) {
+    rows.append(rows_from((copy parts) + [heading], covered, down, start, step, order))
+  }
+
+  rows
+}

@@ -1,0 +1,122 @@
+import levelmap { Heading, LevelMap, Report, Sibling }
+import ./failures { Stopped }
+import ./samples { add, monthly_sales, no_monthly_sales }
+
+// The rows, each written like "north/leeds (2, 8)". A star stands for the others.
+fn lines<S: Shown>(report: Report<Text, S>) -> List<Text> {
+  report.rows.map(row => {
+    title = if row.parts.is_empty() { "total" } else { row.parts.map(label).join("/") }
+    "{title} ({row.count}, {row.summary})"
+  })
+}
+
+fn label(heading: Heading<Text>) -> Text {
+  match heading {
+    :part(part) => part
+    :others => "*"
+  }
+}
+
+fn largest_first(_level: Str, a: Sibling<Text, Int>, b: Sibling<Text, Int>) -> Bool {
+  a.summary > b.summary
+}
+
+test "the grand total comes first, and each row is followed by those beneath it" {
+  report = monthly_sales().report(["region", "store"], 0, add)
+  expect lines(report) == [
+    "total (8, 60)", "north (5, 24)", "north/leeds (2, 8)", "north/york (1, 7)",
+    "north/hull (2, 9)", "south (2, 34)", "south/bath (2, 34)", "west (1, 2)", "west/truro (1, 2)",
+  ]
+
+  // With nothing left over, there's no others row.
+  expect monthly_sales().report(["region", "store"], 0, add, limits: [("store", 3)]) == report
+}
+
+test "a limit keeps the first siblings under each row, and the rest become one row" {
+  report = monthly_sales().report(
+    ["region", "store"],
+    0,
+    add,
+    limits: [("store", 1), ("region", 2)],
+    order: largest_first,
+  )
+  expect lines(report) == [
+    "total (8, 60)", "south (2, 34)", "south/bath (2, 34)", "north (5, 24)", "north/hull (2, 9)",
+    "north/* (3, 15)", "* (1, 2)",
+  ]
+}
+
+test "ties keep the first order, and the others are summarized in the map's order" {
+  report = monthly_sales().report(
+    ["store"],
+    List<Int>(),
+    (list, _, sold) => list + [sold],
+    limits: [("store", 1)],
+    order: (_, a, b) => a.count > b.count,
+  )
+  expect lines(report)
+    == ["total (8, [5, 3, 7, 8, 1, 4, 30, 2])", "leeds (2, [5, 3])", "* (6, [7, 8, 1, 4, 30, 2])"]
+}
+
+test "each level can have an order of its own" {
+  report = monthly_sales().report(["month", "region"], 0, add, order: (level, a, b) => {
+    if level == "month" { a.part > b.part } else { a.summary < b.summary }
+  })
+
+  expect lines(report) == [
+    "total (8, 60)", "mar (2, 31)", "mar/north (1, 1)", "mar/south (1, 30)", "jan (3, 16)",
+    "jan/south (1, 4)", "jan/north (2, 12)", "feb (3, 13)", "feb/west (1, 2)", "feb/north (2, 11)",
+  ]
+}
+
+test "a limit of 0 leaves only the others" {
+  report = monthly_sales().report(["region", "store"], 0, add, limits: [("region", 0)])
+  expect lines(report) == ["total (8, 60)", "* (8, 60)"]
+}
+
+test "a part that's called others is an ordinary one" {
+  var sales = no_monthly_sales()
+  sales.put(["others", "bath", "jan"], 4)
+  sales.put(["west", "truro", "feb"], 2)
+  expect lines(sales.report(["region", "store"], 0, add, limits: [("region", 1)]))
+    == ["total (2, 6)", "others (1, 4)", "others/bath (1, 4)", "* (1, 2)"]
+}
+
+test "a report by no levels, or of an empty map, has just the grand total" {
+  expect lines(monthly_sales().report([], 0, add)) == ["total (8, 60)"]
+  expect lines(no_monthly_sales().report(["region"], 9, add, limits: [("region", 0)]))
+    == ["total (0, 9)"]
+}
+
+test "a report checks its names before any function runs" {
+  sales = if each(false, true) { monthly_sales() } else { no_monthly_sales() }
+  expect check_names(sales, ["shop"], []) fails :unknown("shop")
+  expect check_names(sales, ["region"], [("shop", 1)]) fails :unknown("shop")
+  expect check_names(sales, ["region", "region", "shop"], []) fails :unknown("shop")
+  expect check_names(sales, ["region", "region"], [("store", 1)]) fails :repeated("region")
+  expect check_names(sales, ["region"], [("region", 1), ("region", 1)]) fails :repeated("region")
+  expect check_names(sales, ["region"], [("store", 1)]) fails :missing("store")
+}
+
+fn check_names(sales: LevelMap<Text, Int>, down: [Text], limits: [(Text, Size)]) {
+  _ = sales.report(
+    down,
+    0,
+    (_, _, _) => panic("the step was called"),
+    limits: limits,
+    order: (_, _, _) => panic("the order was called"),
+  )
+}
+
+data Unordered {}
+
+test "a failure of the step or of the order passes through a report" {
+  sales = monthly_sales()
+  expect sales.report(["region"], 0, (sum, _, sold) => {
+    if sold == 30 { fail Stopped {} }
+    sum + sold
+  }) fails Stopped {}
+
+  expect sales.report(["region"], 0, add, order: (_, _, _) => fail Unordered {}) fails Unordered {}
+  expect sales.entries() == monthly_sales().entries()
+}
