@@ -10,6 +10,7 @@ import ./levels as naming {
   pick, position_of, positions_of,
 }
 import ./reports/layout { shown_levels }
+import ./reports/ranking { rank }
 import ./reports/report
 import ./reports/rows { rows_from }
 import ./reports/summaries { borrowed, summarize }

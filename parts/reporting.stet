@@ -5,6 +5,7 @@ part of levelmap
 
 pub type Report<K, S> = report.Report<K, S>
 pub type Row<K, S> = report.Row<K, S>
+pub type Cell<K, S> = report.Cell<K, S>
 pub type Heading<K> = report.Heading<K>
 pub type Sibling<K, S> = report.Sibling<K, S>
 
@@ -27,20 +28,30 @@ pub fn LevelMap.totals<K, V, S: Copy + Owned, E>(
   LevelMap { levels, root }
 }
 
-// Returns a grand total, and beneath it rows for the levels in `down`. Siblings come in the order
-// of their first entries, unless `order(level, a, b)` says that `a` goes before `b`. It has to be
-// false for a tie. A limit keeps that many siblings, and makes one `:others` of the rest.
+// Returns a grand total, rows beneath it for the levels in `down`, and columns for the one
+// `across`. Siblings come in the order of their first entries, unless `order(level, a, b)` says
+// that `a` goes before `b`. It has to be false for a tie. A limit keeps that many siblings, and
+// makes one `:others` of the rest.
 pub fn LevelMap.report<K, V, S: Copy + Owned, E>(
   self,
   down: [Text],
   start: S,
   step: fn(take S, [K], V) -> S fails E,
+  across: Str? = none,
   limits: [(Text, Size)] = [],
   order: fn(Str, Sibling<K, S>, Sibling<K, S>) -> Bool fails E = all_tied,
 ) -> Report<K, S> fails LevelError | E {
-  shown = shown_levels(down, limits, @levels)
-  entries = @entries()
-  Report { rows: rows_from([], borrowed(entries), shown, start, step, order) }
+  var names = copy down
+  if across is some(name) { names.push(name) }
+  shown = shown_levels(names, limits, @levels)
+
+  listed = @entries()
+  entries = borrowed(listed)
+  columns = shown.get(down.size).map(level => rank(entries, level, start, step, order))
+  rows = rows_from([], entries, shown[..down.size], columns, start, step, order)
+
+  // The grand total has a cell in every column.
+  Report { columns: rows[0].cells.map(cell => cell.column), rows }
 }
 
 // The order that leaves siblings as their first entries come.

@@ -51,6 +51,7 @@ test "each call that takes a level's name says which one it doesn't know" {
   expect message_of(() => _ = sales.line_up(shops, (_, _) => 0)) == unknown
   expect message_of(() => _ = shops.unmatched_in(sales)) == unknown
   expect message_of(() => _ = sales.totals(["shop"], 0, add)) == unknown
+  expect message_of(() => _ = sales.report(["shop"], 0, add)) == unknown
 }
 
 test "the other refusals say what was wrong" {

@@ -24,6 +24,10 @@ test "a LevelError names a mistake that the caller made" (
   expect_fair(levels, [names], () => _ = map.cut(source))
   expect_fair(levels, [names], () => _ = map.reordered(names))
   expect_fair(levels, [names], () => _ = map.totals(names, 0, (_, _, _) => 0))
+  expect_fair(levels, [names + [x], more], () => {
+    _ = map.report(names, 0, (_, _, _) => 0, across: x, limits: more.map(name => (name, Size(1))))
+  })
+
   expect_fair(levels, [names + slice.levels], () => map.graft(source, slice))
   expect_fair(levels, [names + slice.levels], () => map.graft_with(source, slice, (a, _) => a))
   expect_fair(levels, [names, more], () => map.move(source, target))

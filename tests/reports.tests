@@ -2,11 +2,13 @@ import levelmap { Heading, LevelMap, Report, Sibling }
 import ./failures { Stopped }
 import ./samples { add, monthly_sales, no_monthly_sales }
 
-// The rows, each written like "north/leeds (2, 8)". A star stands for the others.
+// The rows, each written like "north/leeds (2, 8)" and then its cells. A star stands for the
+// others.
 fn lines<S: Shown>(report: Report<Text, S>) -> List<Text> {
   report.rows.map(row => {
     title = if row.parts.is_empty() { "total" } else { row.parts.map(label).join("/") }
-    "{title} ({row.count}, {row.summary})"
+    cells = row.cells.map(cell => " | {label(cell.column)} ({cell.count}, {cell.summary})")
+    "{title} ({row.count}, {row.summary}){cells.join("")}"
   })
 }
 
@@ -23,6 +25,7 @@ fn largest_first(_level: Str, a: Sibling<Text, Int>, b: Sibling<Text, Int>) -> B
 
 test "the grand total comes first, and each row is followed by those beneath it" {
   report = monthly_sales().report(["region", "store"], 0, add)
+  expect report.columns == []
   expect lines(report) == [
     "total (8, 60)", "north (5, 24)", "north/leeds (2, 8)", "north/york (1, 7)",
     "north/hull (2, 9)", "south (2, 34)", "south/bath (2, 34)", "west (1, 2)", "west/truro (1, 2)",
@@ -88,6 +91,33 @@ test "a report by no levels, or of an empty map, has just the grand total" {
     == ["total (0, 9)"]
 }
 
+test "a limit on the level across makes an others column" {
+  report = monthly_sales()
+    .report(["region"], 0, add, across: "month", limits: [("month", 1)], order: largest_first)
+  expect report.columns == [:part("mar"), :others]
+  expect lines(report) == [
+    "total (8, 60) | mar (2, 31) | * (6, 29)",
+    "south (2, 34) | mar (1, 30) | * (1, 4)",
+    "north (5, 24) | mar (1, 1) | * (4, 23)",
+    "west (1, 2) | * (1, 2)",
+  ]
+}
+
+test "an others row has cells too" {
+  report = monthly_sales().report(["region"], 0, add, across: "month", limits: [("region", 1)])
+  expect lines(report) == [
+    "total (8, 60) | jan (3, 16) | feb (3, 13) | mar (2, 31)",
+    "north (5, 24) | jan (2, 12) | feb (2, 11) | mar (1, 1)",
+    "* (3, 36) | jan (1, 4) | feb (1, 2) | mar (1, 30)",
+  ]
+}
+
+test "an empty map has no columns" {
+  limits: List<(Text, Size)> = if each(false, true) { [("month", 0)] } else { [] }
+  report = no_monthly_sales().report(["region"], 0, add, across: "month", limits: limits)
+  expect report.columns == [] and lines(report) == ["total (0, 0)"]
+}
+
 test "a report checks its names before any function runs" {
   sales = if each(false, true) { monthly_sales() } else { no_monthly_sales() }
   expect check_names(sales, ["shop"], []) fails :unknown("shop")
@@ -96,13 +126,21 @@ test "a report checks its names before any function runs" {
   expect check_names(sales, ["region", "region"], [("store", 1)]) fails :repeated("region")
   expect check_names(sales, ["region"], [("region", 1), ("region", 1)]) fails :repeated("region")
   expect check_names(sales, ["region"], [("store", 1)]) fails :missing("store")
+  expect check_names(sales, ["region"], [], across: "shop") fails :unknown("shop")
+  expect check_names(sales, ["region", "month"], [], across: "month") fails :repeated("month")
 }
 
-fn check_names(sales: LevelMap<Text, Int>, down: [Text], limits: [(Text, Size)]) {
+fn check_names(
+  sales: LevelMap<Text, Int>,
+  down: [Text],
+  limits: [(Text, Size)],
+  across: Str? = none,
+) {
   _ = sales.report(
     down,
     0,
     (_, _, _) => panic("the step was called"),
+    across: across,
     limits: limits,
     order: (_, _, _) => panic("the order was called"),
   )
