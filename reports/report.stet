@@ -14,3 +14,29 @@ pub type Heading<K> = part(K) | others
 
 // What a row or a column is judged by, when it's put in order among its siblings.
 pub data Sibling<K, S> { part: K, count: Size, summary: S }
+
+// An installed package's types don't print by their parts, so each of these says how it prints.
+Report<K: Shown, S: Shown> is Shown {
+  fn text(self) -> Text { "Report \{ columns: {@columns}, rows: {@rows} }" }
+}
+
+Row<K: Shown, S: Shown> is Shown {
+  fn text(self) -> Text {
+    "Row \{ parts: {@parts}, count: {@count}, summary: {@summary}, cells: {@cells} }"
+  }
+}
+
+Cell<K: Shown, S: Shown> is Shown {
+  fn text(self) -> Text {
+    "Cell \{ column: {@column}, count: {@count}, summary: {@summary} }"
+  }
+}
+
+Heading<K: Shown> is Shown {
+  fn text(self) -> Text {
+    match self {
+      :part(part) => "part({part})"
+      :others => "others"
+    }
+  }
+}
