@@ -32,12 +32,37 @@ pub fn fail_in_walks(map: Subject, model: Model, number: u8, fresh: Str) {
   expect_stops(number, rows, fuse => _ = map.filter_map((_, _) => fuse.pass(some(0))))
   expect_stops(number, rows, fuse => _ = map.with_level(fresh, (_, _) => fuse.pass(0)))
   expect_stops(number, rows, fuse => _ = map.line_up(map, (_, _) => fuse.pass(0)))
+  expect_stops(
+    number,
+    rows,
+    fuse => _ = map.totals(model.levels.last_items(1), 0, (_, _, _) => fuse.pass(0)),
+  )
+  fail_in_report(map, number)
   for level in model.levels {
     var shallower = copy model
     shallower.forget_level(level)
     joins = rows - Set.of(shallower.keys()).size
     expect_stops(number, joins, fuse => _ = map.collapsed(level, (a, _) => fuse.pass(a)))
   }
+}
+
+// The first report counts the calls of each function, so that the others can fail at any of them.
+fn fail_in_report(map: Subject, number: u8) {
+  var down = copy map.levels, steps = 0, comparisons = 0
+  across = down.pop()
+  _ = map.report(down, (), (_, _, _) => steps += 1, across: across, order: (_, _, _) => {
+    comparisons += 1
+    false
+  })
+
+  expect_stops(
+    number,
+    steps,
+    fuse => _ = map.report(down, 0, (_, _, _) => fuse.pass(0), across: across),
+  )
+  expect_stops(number, comparisons, fuse => {
+    _ = map.report(down, 0, (_, _, _) => 0, across: across, order: (_, _, _) => fuse.pass(false))
+  })
 }
 
 pub fn fail_in_graft(
