@@ -24,6 +24,7 @@ pub fn rows_from<K: Key + Copy + Owned, V, S: Copy + Owned, E>(
 
   ranking = rank(entries, down[parts.size], start, step, order)
   for (heading, covered) in ranking.split(entries) {
+    // allow(deep-input): it goes one call deeper for each level that's shown.
     rows.append(rows_from((copy parts) + [heading], covered, down, across, start, step, order))
   }
 

@@ -30,6 +30,11 @@ fn main() {
   })
 
   time("collapsed", () => sales.collapsed("store", (a, b) => a + b).get(names[..2]) == side)
+  time("totals", () => sales.totals(["product", "region"], 0, add).get(names[..2]) == side)
+  time("report", () => {
+    sales.report(["product", "store", "region"], 0, add).rows.size == 1 + side + side * side + total
+  })
+
   time("slice", () => sales.slice([("product", names[0])]).size() == side * side)
 
   prices = sales.slice([("store", names[0])])
@@ -60,7 +65,44 @@ fn main() {
     each_key(names, key => { sales.remove(key) })
     sales.is_empty() and sales.children([]) == []
   })
+
+  time_wide_reports()
 }
+
+// A million entries make 100,000 rows and as many columns, so nearly every cell is left out.
+fn time_wide_reports() {
+  width = 100_000
+  var sales = Sales.new(["store", "day"])
+  for store in 0..width {
+    for n in 0..10 {
+      sales.put(["store {store}", "day {(store + n * 7919) % width}"], store)
+    }
+  }
+
+  time("wide totals", () => sales.totals(["day", "store"], 0, add).size() == sales.size())
+  time("wide report", () => {
+    report =
+      sales.report(["store"], 0, add, across: "day", order: (_, a, b) => a.summary > b.summary)
+    report.columns.size == width
+      and report.rows.size == width + 1
+      and report.rows[1..].all(row => row.cells.size == 10)
+  })
+
+  // This would take quadratic time if a summary were copied at each step.
+  time("wide report of lists, with limits", () => {
+    limits: List<(Text, Size)> = [("store", width / 2), ("day", width / 2)]
+    report = sales.report(
+      ["store"],
+      List<Int>(),
+      (list, _, sold) => list + [sold],
+      across: "day",
+      limits: limits,
+    )
+    report.columns.size == width / 2 + 1 and report.rows.last()?.summary.size == sales.size() / 2
+  })
+}
+
+fn add(take sum: Int, _key: [Text], sold: Int) -> Int { sum + sold }
 
 fn each_key<E>(names: [Text], visit: fn([Text]) fails E) fails E {
   for region in names {
