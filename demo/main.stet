@@ -1,5 +1,8 @@
 // A program that uses the package. It keeps a shop's sales by region, store and product.
-import levelmap { Collisions, LevelMap }
+import levelmap { Collisions, Heading, LevelMap, Report }
+import unicode
+
+const months: List<Text> = ["jan", "feb", "mar"]
 
 data NoPrice {}
 
@@ -31,6 +34,60 @@ fn main() {
   // Bath and the south vanish along with their only entry.
   sales.remove(["south", "bath", "jam"])
   print_map("Sales", sales)
+
+  print_quarter()
+}
+
+// Shows each region's best store and the rest, with the months across in the calendar's order.
+fn print_quarter() {
+  var sales = LevelMap<Text, Int>.new(["region", "store", "month"])
+  sales.put(["north", "leeds", "feb"], 3)
+  sales.put(["north", "leeds", "jan"], 5)
+  sales.put(["north", "york", "jan"], 7)
+  sales.put(["north", "hull", "feb"], 8)
+  sales.put(["north", "hull", "mar"], 1)
+  sales.put(["south", "bath", "jan"], 4)
+  sales.put(["south", "bath", "mar"], 30)
+
+  report = sales.report(
+    ["region", "store"],
+    0,
+    (sum, _, sold) => sum + sold,
+    across: "month",
+    limits: [("store", 1)],
+    order: (level, a, b) => {
+      if level == "month" {
+        month_number(a.part) < month_number(b.part)
+      } else {
+        a.summary > b.summary
+      }
+    },
+  )
+  print_table("First quarter", report)
+}
+
+fn month_number(month: Str) -> Size { months.find(month) else panic("{month} isn't a month") }
+
+fn print_table(title: Str, report: Report<Text, Int>) {
+  var lines: List<List<Text>> = [[title, "total"] + report.columns.map(label)]
+  for row in report.rows {
+    name = row.parts.last().map(label) else "all"
+    sums = Map.of(row.cells, cell => (cell.column, "{cell.summary}"))
+    var line: List<Text> = ["  ".repeat(row.parts.size) + name, "{row.summary}"]
+    for column in report.columns { line.push(sums.get(column) else "-") }
+    lines.push(line)
+  }
+
+  alignments =
+    List<unicode.Align>.filled_by(lines[0].size, at => if at == 0 { :left } else { :right })
+  Console.print(unicode.format_table(lines, alignments).trim_end())
+}
+
+fn label(heading: Heading<Text>) -> Text {
+  match heading {
+    :part(part) => part
+    :others => "(others)"
+  }
 }
 
 fn print_map(title: Str, map: LevelMap<Text, Int>) {
