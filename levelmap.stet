@@ -13,7 +13,7 @@ import ./reports/layout { shown_levels }
 import ./reports/ranking { rank }
 import ./reports/report
 import ./reports/rows { rows_from }
-import ./reports/summaries { borrowed, summarize }
+import ./reports/summaries { borrowed, is_summary, summarize }
 import ./selections {
   fix_same_levels, free_levels, is_fixed, is_selection, moves_to, pattern_of, same_or_apart,
   selection_is_pattern, selects,

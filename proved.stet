@@ -2,7 +2,7 @@
 // can't import this file.
 import ./levelmap { LevelError, LevelMap, WrongKeySize }
 import ./selections { is_selection }
-import ./levels { are_among, is_reordering, parts_at, reordering_is_undone }
+import ./levels { are_among, are_distinct, is_reordering, parts_at, reordering_is_undone }
 
 // Reordering the levels and putting them back restores the same entries.
 pub fn reorder_and_restore(map: LevelMap<Text, Int>, order: [Text]) -> LevelMap<Text, Int> {
@@ -120,4 +120,16 @@ pub fn update_any<E>(edit map: LevelMap<Text, Int>, key: [Text], change: fn(edit
   claim (fails WrongKeySize) == not map.fits(key)
 
   map.update(key, 0, change)
+}
+
+// Whatever the step, totals are only refused for a name that's unknown or repeated.
+pub fn total_any<E>(
+  map: LevelMap<Text, Int>,
+  levels: [Text],
+  start: Int,
+  step: fn(take Int, [Text], Int) -> Int fails E,
+) -> LevelMap<Text, Int> {
+  claim (fails LevelError) == not (are_distinct(levels) and are_among(levels, map.levels))
+
+  map.totals(levels, start, step)
 }

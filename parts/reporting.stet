@@ -16,16 +16,52 @@ pub fn LevelMap.totals<K, V, S: Copy + Owned, E>(
   start: S,
   step: fn(take S, [K], V) -> S fails E,
 ) -> LevelMap<K, S> fails LevelError | E {
+  claim if not (are_distinct(levels) and are_among(levels, @levels)) { fails LevelError }
+  claim if succeeds {
+    result.levels == levels and every key: List<K> {
+      covered = borrowed(@entries()).filter(entry => @has_parts(entry.key, levels, key))
+      if result.at(key) is some(summary) {
+        covered.size > 0 and is_summary(summary, covered, start, step)
+      } else {
+        covered.size == 0
+      }
+    }
+  }
+
   check_known(levels, @levels)
   positions = positions_of(levels, @levels)
 
   var root = Tree<K, S>.new()
-  entries = @entries()
-  for key, covered in borrowed(entries).group_by(entry => pick(entry.key, positions)) {
+  listed = @entries()
+  entries = borrowed(listed)
+  groups = entries.group_by(entry => pick(entry.key, positions))
+  prove every entry in entries {
+    @fits(entry.key) and pick(entry.key, positions) == parts_at(@levels, entry.key, levels)
+  }
+
+  prove every key, covered in groups {
+    identical(covered, entries.filter(entry => @has_parts(entry.key, levels, key)))
+  }
+
+  for key, covered in groups {
+    invariant root.has_depth(levels.size)
+    invariant every other: List<K> {
+      if root.at(other) is some(summary) {
+        groups.has(other) and is_summary(summary, groups[other], start, step)
+      } else {
+        _rest.has(other) or not groups.has(other)
+      }
+    }
+
     root.put(key, summarize(covered, start, step))
   }
 
   LevelMap { levels, root }
+}
+
+// Whether a key has these parts at the levels with these names.
+pub spec fn LevelMap.has_parts(self, key: [K], names: [Text], parts: [K]) -> Bool {
+  @fits(key) and are_among(names, @levels) and parts_at(@levels, key, names) == parts
 }
 
 // Returns a grand total, rows beneath it for the levels in `down`, and columns for the one

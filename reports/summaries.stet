@@ -3,6 +3,8 @@
 import ../tree/tree { Entry }
 
 pub fn borrowed<K, V>(entries: [Entry<K, V>]) -> List<read Entry<K, V>> {
+  claim identical(result, entries)
+
   var borrows = List<read Entry<K, V>>()
   for entry in entries { borrows.push(entry) }
   borrows
@@ -14,7 +16,43 @@ pub fn summarize<K, V, S: Copy + Owned, E>(
   start: S,
   step: fn(take S, [K], V) -> S fails E,
 ) -> S fails E {
+  claim if succeeds { is_summary(result, entries, start, step) }
+
   var summary = copy start
-  for entry in entries { summary = step(summary, entry.key, entry.value) }
+  for done, entry in entries {
+    invariant every running: List<S> {
+      if is_running(running, entries, start, step) { identical(summary, running[done]) }
+    }
+
+    summary = step(summary, entry.key, entry.value)
+  }
+
   summary
+}
+
+// Whether it's the last of the running summaries. This isn't a recursive spec function, since that
+// would refuse a `step` that can overflow.
+pub spec fn is_summary<K, V, S: Copy + Owned, E>(
+  summary: S,
+  entries: [read Entry<K, V>],
+  start: S,
+  step: fn(take S, [K], V) -> S fails E,
+) -> Bool {
+  opaque
+
+  every running: List<S> {
+    if is_running(running, entries, start, step) { identical(summary, running[entries.size]) }
+  }
+}
+
+// Whether the list has the start, and then the summary after each entry.
+spec fn is_running<K, V, S: Copy + Owned, E>(
+  running: [S],
+  entries: [read Entry<K, V>],
+  start: S,
+  step: fn(take S, [K], V) -> S fails E,
+) -> Bool {
+  running.size == entries.size + 1 and identical(running[0], start) and every i, entry in entries {
+    step(running[i], entry.key, entry.value) returns next and identical(running[i + 1], next)
+  }
 }
