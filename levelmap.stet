@@ -9,10 +9,11 @@ import ./levels as naming {
   are_among, are_distinct, check_distinct, check_known, check_none_missing, is_reordering, parts_at,
   pick, position_of, positions_of,
 }
-import ./reports/layout { shown_levels }
+import ./reports/covering { add_up_from, covered_by, has_cells, is_outline }
+import ./reports/layout { can_show, shown_levels }
 import ./reports/ranking { rank }
 import ./reports/report
-import ./reports/rows { rows_from }
+import ./reports/rows { columns_show_ranking, rows_from }
 import ./reports/summaries { borrowed, is_summary, summarize }
 import ./selections {
   fix_same_levels, free_levels, is_fixed, is_selection, moves_to, pattern_of, same_or_apart,

@@ -1,6 +1,7 @@
 // Rules about several calls, each proved on a function that makes those calls. The package's users
 // can't import this file.
-import ./levelmap { LevelError, LevelMap, WrongKeySize }
+import ./levelmap { LevelError, LevelMap, Report, Sibling, WrongKeySize }
+import ./reports/layout { can_show }
 import ./selections { is_selection }
 import ./levels { are_among, are_distinct, is_reordering, parts_at, reordering_is_undone }
 
@@ -132,4 +133,21 @@ pub fn total_any<E>(
   claim (fails LevelError) == not (are_distinct(levels) and are_among(levels, map.levels))
 
   map.totals(levels, start, step)
+}
+
+// Whatever the step and the order, a report is only refused for its names.
+pub fn report_any<E>(
+  map: LevelMap<Text, Int>,
+  down: [Text],
+  start: Int,
+  step: fn(take Int, [Text], Int) -> Int fails E,
+  across: Text?,
+  limits: [(Text, Size)],
+  order: fn(Str, Sibling<Text, Int>, Sibling<Text, Int>) -> Bool fails E,
+) -> Report<Text, Int> {
+  spec names = if across is some(name) { down + [name] } else { down }
+
+  claim (fails LevelError) == not can_show(names, limits, map.levels)
+
+  map.report(down, start, step, across, limits, order)
 }

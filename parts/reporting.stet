@@ -77,17 +77,52 @@ pub fn LevelMap.report<K, V, S: Copy + Owned, E>(
   limits: [(Text, Size)] = [],
   order: fn(Str, Sibling<K, S>, Sibling<K, S>) -> Bool fails E = all_tied,
 ) -> Report<K, S> fails LevelError | E {
+  spec all = borrowed(@entries())
+  spec positions = down.map(name => @levels.find(name) else 0)
+  spec named = if across is some(name) { down + [Text(name)] } else { down }
+
+  claim if not can_show(named, limits, @levels) { fails LevelError }
+  claim if succeeds {
+    is_outline(result.rows, []) and result.rows[0].count == @size()
+  }
+
+  claim if succeeds { add_up_from(0, result.rows, down.size) }
+  claim if succeeds {
+    every row in result.rows {
+      covered = covered_by(result.rows, row.parts, all, positions)
+      row.count == covered.size and is_summary(row.summary, covered, start, step)
+    }
+  }
+
+  claim if succeeds {
+    result.columns == result.rows[0].cells.map(cell => cell.column)
+  }
+
+  claim if succeeds and across is none {
+    every row in result.rows { row.cells.is_empty() }
+  }
+
+  claim if succeeds and across is some(name) {
+    @levels.find(name) is some(position) and every row in result.rows {
+      covered = covered_by(result.rows, row.parts, all, positions)
+      has_cells(row, covered, result.columns, position, start, step)
+    }
+  }
+
   var names = copy down
   if across is some(name) { names.push(name) }
   shown = shown_levels(names, limits, @levels)
 
   listed = @entries()
   entries = borrowed(listed)
-  columns = shown.get(down.size).map(level => rank(entries, level, start, step, order))
-  rows = rows_from([], entries, shown[..down.size], columns, start, step, order)
+  ranking = shown.get(down.size).map(level => rank(entries, level, start, step, order))
+  rows = rows_from([], entries, shown[..down.size], ranking, start, step, order)
+  prove positions == shown[..down.size].map(level => Int(level.position))
 
   // The grand total has a cell in every column.
-  Report { columns: rows[0].cells.map(cell => cell.column), rows }
+  columns = rows[0].cells.map(cell => cell.column)
+  proof columns_show_ranking(rows, columns, entries, positions, ranking, start, step)
+  Report { columns, rows }
 }
 
 // The order that leaves siblings as their first entries come.

@@ -1,11 +1,18 @@
 // Checks the level names that a report is given, and finds what it needs to know of each level.
-import ../levels { LevelError, check_distinct, check_known, check_none_missing, position_of }
+import ../levels {
+  LevelError, are_among, are_distinct, check_distinct, check_known, check_none_missing, position_of,
+}
 
 // A level that a report shows. `position` is where its part is in a key.
 pub data ShownLevel { name: Text, position: Size, limit: Size? }
 
 pub fn shown_levels(names: [Text], limits: [(Text, Size)], levels: [Text]) -> List<ShownLevel>
     fails LevelError {
+  claim succeeds == can_show(names, limits, levels)
+  claim if succeeds {
+    result.size == names.size and every i, name in names { levels.find(name) == result[i].position }
+  }
+
   limited = limits.map(limit => limit.0)
   check_known(names, levels)
   check_known(limited, levels)
@@ -18,4 +25,13 @@ pub fn shown_levels(names: [Text], limits: [(Text, Size)], levels: [Text]) -> Li
     position: position_of(name, levels),
     limit: limited.find(name).map(at => limits[at].1),
   })
+}
+
+// Whether only these levels are shown, only those that are shown are limited, and neither twice.
+pub spec fn can_show(names: [Text], limits: [(Text, Size)], levels: [Text]) -> Bool {
+  limited = limits.map(limit => limit.0)
+  are_among(names, levels)
+    and are_distinct(names)
+    and are_among(limited, names)
+    and are_distinct(limited)
 }

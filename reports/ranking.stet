@@ -1,11 +1,17 @@
 // Puts the parts of one level in order, and shares entries out among those that are kept.
+
+part ranking_proofs
+
 import ../tree/tree { Entry }
 import ./layout { ShownLevel }
 import ./report { Heading, Sibling }
 import ./summaries { summarize }
 
-// The parts that are kept at one position of a key, each with its place in their order.
-pub type Ranking<K: Key + Copy + Owned> { position: Size, places: Map<K, Size> }
+// The parts that are kept at one position of a key, in their order.
+pub type Ranking<K: Key + Copy + Owned> { pub readonly position: Size, kept: Set<K> }
+
+// A heading, and the entries that come under it.
+pub type Group<K, V> = (Heading<K>, List<read Entry<K, V>>)
 
 // Ranks the parts that these entries have at a level, and keeps as many as its limit allows.
 pub fn rank<K: Key + Copy + Owned, V, S: Copy + Owned, E>(
@@ -15,6 +21,8 @@ pub fn rank<K: Key + Copy + Owned, V, S: Copy + Owned, E>(
   step: fn(take S, [K], V) -> S fails E,
   order: fn(Str, Sibling<K, S>, Sibling<K, S>) -> Bool fails E,
 ) -> Ranking<K> fails E {
+  claim if succeeds { result.position == level.position }
+
   // The groups are in the order of their first entries, and the sort keeps that for ties.
   groups = entries.group_by(entry => entry.key[level.position])
   var siblings = groups.map((part, covered) => {
@@ -23,30 +31,79 @@ pub fn rank<K: Key + Copy + Owned, V, S: Copy + Owned, E>(
 
   siblings.sort_with((a, b) => order(level.name, a, b))
   if level.limit is some(limit) { siblings.truncate(limit) }
-
-  var places = Map<K, Size>()
-  for place, sibling in siblings { places[sibling.part] = place }
-  Ranking { position: level.position, places }
+  Ranking { position: level.position, kept: Set.of(siblings.map(sibling => sibling.part)) }
 }
 
-// Returns each heading that any of these entries come under, in order, along with those entries.
-pub fn Ranking.split<K, V>(
-  self,
-  entries: [read Entry<K, V>],
-) -> List<(Heading<K>, List<read Entry<K, V>>)> {
-  // This doesn't go through `places`, since a row may have entries in only a few of many columns.
-  var groups = entries.group_by(entry => @heading_of(entry.key)).into_list()
+// Returns a group for each heading that any of these entries come under, in order.
+pub fn Ranking.split<K, V>(self, entries: [read Entry<K, V>]) -> List<Group<K, V>> {
+  claim @is_split(result, entries) and are_apart(result)
+  claim result.sum(group => group.1.size) == entries.size
+
+  // This doesn't go through `kept`, since a row may have entries in only a few of many columns.
+  by_heading = entries.group_by(entry => @heading_of(entry.key))
+  prove every entry in entries { @position < entry.key.size }
+  prove every heading, covered in by_heading {
+    identical(covered, entries.filter(entry => @puts_under(heading, entry.key)))
+      and @puts_under(heading, covered[0].key)
+  } by {
+    filter_same(
+      entries,
+      entry => @heading_of(entry.key) == heading,
+      entry => @puts_under(heading, entry.key),
+    )
+  }
+
+  var groups = by_heading.into_list()
   groups.sort_by(((heading, _)) => @place_of(heading))
+  proof sizes_add_up(self, groups, entries, groups.size)
   groups
 }
 
+// Whether each group has all of the entries under its heading, and every entry is in a group.
+pub spec fn Ranking.is_split<K, V>(
+  self,
+  groups: [Group<K, V>],
+  entries: [read Entry<K, V>],
+) -> Bool {
+  opaque
+
+  (every entry in entries {
+    any group in groups { @puts_under(group.0, entry.key) }
+  })
+    and every (heading, covered) in groups {
+      @keeps(heading)
+        and covered.size > 0
+        and identical(covered, entries.filter(entry => @puts_under(heading, entry.key)))
+    }
+}
+
+// Whether no heading comes twice, and nothing follows the others.
+pub spec fn are_apart<K: Key, V>(groups: [Group<K, V>]) -> Bool {
+  opaque
+
+  every j in 0..groups.size {
+    every i in 0..j { groups[i].0 != groups[j].0 and groups[i].0 is not :others }
+  }
+}
+
+pub spec fn Ranking.keeps(self, heading: Heading<K>) -> Bool {
+  if heading is :part(part) { @kept.has(part) }
+}
+
+pub spec fn Ranking.puts_under(self, heading: Heading<K>, key: [K]) -> Bool {
+  key.get(@position) is some(part) and match heading {
+    :part(shown) => shown == part and @kept.has(part)
+    :others => not @kept.has(part)
+  }
+}
+
 fn Ranking.heading_of(self, key: [K]) -> Heading<K> {
-  if @places.has(key[@position]) { :part(key[@position]) } else { :others }
+  if @kept.has(key[@position]) { :part(key[@position]) } else { :others }
 }
 
 fn Ranking.place_of(self, heading: Heading<K>) -> Size {
   match heading {
-    :part(part) => @places[part]
-    :others => @places.size
+    :part(part) => @kept.position(part) else panic("only a part that's kept has a heading")
+    :others => @kept.size
   }
 }

@@ -1,9 +1,16 @@
 // Makes a report's rows.
+
+part row_proofs
+
 import ../tree/tree { Entry }
+import ./covering {
+  add_up_from, agrees, count_beneath, covered_by, covers, has_cells, in_column, is_in_column,
+  is_outline, is_shown,
+}
 import ./layout { ShownLevel }
-import ./ranking { Ranking, rank }
+import ./ranking { Group, Ranking, are_apart, rank }
 import ./report { Cell, Heading, Row, Sibling }
-import ./summaries { summarize }
+import ./summaries { is_summary, summarize }
 
 // Returns the row that has these parts and covers these entries, and then all that are beneath it.
 pub fn rows_from<K: Key + Copy + Owned, V, S: Copy + Owned, E>(
@@ -15,20 +22,60 @@ pub fn rows_from<K: Key + Copy + Owned, V, S: Copy + Owned, E>(
   step: fn(take S, [K], V) -> S fails E,
   order: fn(Str, Sibling<K, S>, Sibling<K, S>) -> Bool fails E,
 ) -> List<Row<K, S>> fails E {
+  spec positions = down.map(level => Int(level.position))
+
+  proved require parts.size <= down.size, all_agree(parts, entries, positions)
   decreases down.size - parts.size
 
-  summary = summarize(entries, start, step)
-  cells = if across is some(columns) { cells_of(entries, columns, start, step) } else { [] }
-  var rows: List<Row<K, S>> = [Row { parts, count: entries.size, summary, cells }]
-  if parts.size >= down.size or parts.last() is some(:others) { return rows }
+  claim if succeeds {
+    is_outline(result, parts) and result[0].count == entries.size
+  }
+
+  claim if succeeds and parts.has(:others) { result.size == 1 }
+  claim if succeeds { add_up_from(0, result, down.size) }
+  claim if succeeds { all_sum_up(result, entries, positions, across, start, step) }
+
+  var rows: List<Row<K, S>> = [row_of(parts, entries, across, start, step)]
+  if parts.size == down.size or parts.has(:others) { return rows }
 
   ranking = rank(entries, down[parts.size], start, step, order)
-  for (heading, covered) in ranking.split(entries) {
+  groups = ranking.split(entries)
+  for done, (heading, covered) in groups {
+    invariant has_siblings(rows, parts, groups, done)
+    invariant rows.size > 0 and rows[0].count == entries.size
+    invariant count_beneath(rows, parts) == groups[..done].sum(group => group.1.size)
+    invariant add_up_from(1, rows, down.size)
+
+    // A row's entries don't change as later rows are added, since the others come last.
+    invariant all_sum_up(rows, entries, positions, across, start, step)
+
+    proof group_agrees(parts, ranking, groups, done, entries, positions)
+
     // allow(deep-input): it goes one call deeper for each level that's shown.
-    rows.append(rows_from((copy parts) + [heading], covered, down, across, start, step, order))
+    below = rows_from((copy parts) + [heading], covered, down, across, start, step, order)
+    proof join_adds_up(rows, below, parts, heading, down.size)
+    proof join_sums_up(
+      rows, below, parts, ranking, groups, done, entries, positions, across, start, step,
+    )
+    rows.append(below)
   }
 
   rows
+}
+
+fn row_of<K: Key + Copy + Owned, V, S: Copy + Owned, E>(
+  parts: [Heading<K>],
+  entries: [read Entry<K, V>],
+  across: Ranking<K>?,
+  start: S,
+  step: fn(take S, [K], V) -> S fails E,
+) -> Row<K, S> fails E {
+  claim if succeeds { result.parts == parts and result.count == entries.size }
+  claim if succeeds { sums_up(result, entries, across, start, step) }
+
+  summary = summarize(entries, start, step)
+  cells = if across is some(columns) { cells_of(entries, columns, start, step) } else { [] }
+  Row { parts, count: entries.size, summary, cells }
 }
 
 fn cells_of<K: Key + Copy + Owned, V, S: Copy + Owned, E>(
@@ -37,7 +84,76 @@ fn cells_of<K: Key + Copy + Owned, V, S: Copy + Owned, E>(
   start: S,
   step: fn(take S, [K], V) -> S fails E,
 ) -> List<Cell<K, S>> fails E {
+  claim if succeeds { are_cells(result, entries, columns, start, step) }
+
   columns.split(entries).map(((column, covered)) => {
     Cell { column, count: covered.size, summary: summarize(covered, start, step) }
   })
+}
+
+// Like `has_cells`, but by the columns' ranking, which is known before the report lists them.
+pub spec fn are_cells<K: Key + Copy + Owned, V, S: Copy + Owned, E>(
+  cells: [Cell<K, S>],
+  entries: [read Entry<K, V>],
+  columns: Ranking<K>,
+  start: S,
+  step: fn(take S, [K], V) -> S fails E,
+) -> Bool {
+  opaque
+
+  cells.sum(cell => cell.count) == entries.size
+    and cells.all_distinct(cell => cell.column)
+    and (every entry in entries {
+      any cell in cells { columns.puts_under(cell.column, entry.key) }
+    })
+    and every cell in cells {
+      covered = entries.filter(entry => columns.puts_under(cell.column, entry.key))
+      cell.count == covered.size
+        and cell.count > 0
+        and is_summary(cell.summary, covered, start, step)
+    }
+}
+
+// Whether a row's count, summary and cells are those of these entries.
+pub spec fn sums_up<K: Key + Copy + Owned, V, S: Copy + Owned, E>(
+  row: Row<K, S>,
+  entries: [read Entry<K, V>],
+  across: Ranking<K>?,
+  start: S,
+  step: fn(take S, [K], V) -> S fails E,
+) -> Bool {
+  opaque
+
+  row.count == entries.size
+    and is_summary(row.summary, entries, start, step)
+    and if across is some(columns) {
+      are_cells(row.cells, entries, columns, start, step)
+    } else {
+      row.cells.is_empty()
+    }
+}
+
+pub spec fn all_sum_up<K: Key + Copy + Owned, V, S: Copy + Owned, E>(
+  rows: [Row<K, S>],
+  entries: [read Entry<K, V>],
+  positions: [Int],
+  across: Ranking<K>?,
+  start: S,
+  step: fn(take S, [K], V) -> S fails E,
+) -> Bool {
+  opaque
+
+  every row in rows {
+    sums_up(row, covered_by(rows, row.parts, entries, positions), across, start, step)
+  }
+}
+
+pub spec fn all_agree<K: Key, V>(
+  parts: [Heading<K>],
+  entries: [read Entry<K, V>],
+  positions: [Int],
+) -> Bool {
+  opaque
+
+  every entry in entries { agrees(parts, entry.key, positions) }
 }

@@ -16,33 +16,29 @@ pub fn summarize<K, V, S: Copy + Owned, E>(
   start: S,
   step: fn(take S, [K], V) -> S fails E,
 ) -> S fails E {
-  claim if succeeds { is_summary(result, entries, start, step) }
-
-  var summary = copy start
-  for done, entry in entries {
-    invariant every running: List<S> {
-      if is_running(running, entries, start, step) { identical(summary, running[done]) }
+  // It's the last of the running summaries. This isn't a recursive spec function, since that would
+  // refuse a `step` that can overflow.
+  claim if succeeds {
+    every running: List<S> {
+      if is_running(running, entries, start, step) { identical(result, running[entries.size]) }
     }
-
-    summary = step(summary, entry.key, entry.value)
   }
 
+  var summary = copy start
+  for entry in entries { summary = step(summary, entry.key, entry.value) }
   summary
 }
 
-// Whether it's the last of the running summaries. This isn't a recursive spec function, since that
-// would refuse a `step` that can overflow.
+// Whether it's what `summarize` returns. Any real list meets the size limit, but a proof's needn't.
 pub spec fn is_summary<K, V, S: Copy + Owned, E>(
   summary: S,
   entries: [read Entry<K, V>],
   start: S,
   step: fn(take S, [K], V) -> S fails E,
 ) -> Bool {
-  opaque
-
-  every running: List<S> {
-    if is_running(running, entries, start, step) { identical(summary, running[entries.size]) }
-  }
+  entries.size <= Size.max_items()
+    and summarize(entries, start, step) returns _
+    and if summarize(entries, start, step) returns made { identical(summary, made) }
 }
 
 // Whether the list has the start, and then the summary after each entry.

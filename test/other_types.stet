@@ -25,6 +25,19 @@ fn main() {
   gaps = marks.line_up(by_year, (list, all) => list[0] - (all else panic("each year is there"))[0])
   confirm("line_up", gaps.entries().map(entry => entry.value) == [0, 3])
 
+  firsts = marks.totals(["year"], List<Int>(), (all, _, list) => all + [list[0]])
+  confirm("totals", firsts.get([:year(2026)]) == [4, 7])
+
+  best = marks.report(
+    ["pupil"],
+    0.0,
+    (sum, _, list) => sum + F64(list[0]),
+    across: "year",
+    limits: [("pupil", 1)],
+    order: (_, a, b) => a.summary > b.summary,
+  )
+  confirm("report", best.rows.map(row => row.cells[0].summary) == [11.0, 7.0, 4.0])
+
   marks.move([("year", :year(2026))], [("year", :year(2027))]) catch Collisions { .. } {
     fail WrongAnswer { call: "move" }
   }

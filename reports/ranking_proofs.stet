@@ -1,0 +1,49 @@
+// The lemmas behind `Ranking.split`.
+
+part of ranking
+
+// No entry is in two groups, so the first `done` of them hold as many as come under their headings.
+proof fn sizes_add_up<K: Key + Copy + Owned, V>(
+  ranking: Ranking<K>,
+  groups: [Group<K, V>],
+  entries: [read Entry<K, V>],
+  done: Int,
+) {
+  require ranking.is_split(groups, entries), are_apart(groups), 0 <= done <= groups.size
+
+  claim groups[..done].sum(group => group.1.size)
+    == entries.count(entry => is_in_first(done, ranking, groups, entry.key))
+  claim if done == groups.size { groups.sum(group => group.1.size) == entries.size }
+
+  if done > 0 {
+    sizes_add_up(ranking, groups, entries, done - 1)
+    heading = groups[done - 1].0
+    counts_add(
+      entries,
+      entry => is_in_first(done - 1, ranking, groups, entry.key),
+      entry => ranking.puts_under(heading, entry.key),
+      entry => is_in_first(done, ranking, groups, entry.key),
+    )
+  }
+}
+
+spec fn is_in_first<K: Key + Copy + Owned, V>(
+  done: Int,
+  ranking: Ranking<K>,
+  groups: [Group<K, V>],
+  key: [K],
+) -> Bool {
+  any i, group in groups { i < done and ranking.puts_under(group.0, key) }
+}
+
+proof fn counts_add<T: Exact>(
+  items: [T],
+  first: fn(T) -> Bool,
+  second: fn(T) -> Bool,
+  either: fn(T) -> Bool,
+) {
+  require every item in items { Int(either(item)) == Int(first(item)) + Int(second(item)) }
+  claim items.count(either) == items.count(first) + items.count(second)
+
+  if items.size > 0 { counts_add(items[..items.size - 1], first, second, either) }
+}
