@@ -24,7 +24,10 @@ pub fn rows_from<K: Key + Copy + Owned, V, S: Copy + Owned, E>(
 ) -> List<Row<K, S>> fails E {
   spec positions = down.map(level => Int(level.position))
 
-  proved require parts.size <= down.size, all_agree(parts, entries, positions)
+  // This isn't a `proved require`, since each program that makes a report would have to prove that.
+  spec are_its_own = all_agree(parts, entries, positions)
+
+  require parts.size <= down.size
   decreases down.size - parts.size
 
   claim if succeeds {
@@ -33,7 +36,7 @@ pub fn rows_from<K: Key + Copy + Owned, V, S: Copy + Owned, E>(
 
   claim if succeeds and parts.has(:others) { result.size == 1 }
   claim if succeeds { add_up_from(0, result, down.size) }
-  claim if succeeds { all_sum_up(result, entries, positions, across, start, step) }
+  claim if succeeds and are_its_own { all_sum_up(result, entries, positions, across, start, step) }
 
   var rows: List<Row<K, S>> = [row_of(parts, entries, across, start, step)]
   if parts.size == down.size or parts.has(:others) { return rows }
@@ -47,16 +50,20 @@ pub fn rows_from<K: Key + Copy + Owned, V, S: Copy + Owned, E>(
     invariant add_up_from(1, rows, down.size)
 
     // A row's entries don't change as later rows are added, since the others come last.
-    invariant all_sum_up(rows, entries, positions, across, start, step)
-
-    proof group_agrees(parts, ranking, groups, done, entries, positions)
+    invariant if are_its_own { all_sum_up(rows, entries, positions, across, start, step) }
 
     // allow(deep-input): it goes one call deeper for each level that's shown.
     below = rows_from((copy parts) + [heading], covered, down, across, start, step, order)
     proof join_adds_up(rows, below, parts, heading, down.size)
-    proof join_sums_up(
-      rows, below, parts, ranking, groups, done, entries, positions, across, start, step,
-    )
+    prove if are_its_own {
+      all_sum_up(rows + below, entries, positions, across, start, step)
+    } by {
+      group_agrees(parts, ranking, groups, done, entries, positions)
+      join_sums_up(
+        rows, below, parts, ranking, groups, done, entries, positions, across, start, step,
+      )
+    }
+
     rows.append(below)
   }
 
