@@ -25,10 +25,21 @@ fn main() {
   takings = sales.line_up(prices, (sold, price) => sold * (price else fail NoPrice {}))
   by_product = takings.collapsed("store", (a, b) => a + b).swapped("region", "product")
   by_product.each((key, total) => Console.print("{key} {total}"))  // ["tea", "north"] 5100
+
+  // Each region's best store, and the rest.
+  report = sales.report(
+    ["region", "store"],
+    0,
+    (sum, _, sold) => sum + sold,
+    limits: [("store", 1)],
+    order: (_, a, b) => a.summary > b.summary,
+  )
+  Console.print("{report.rows.map(row => row.summary)}")  // [17, 17, 7, 10]
+  Console.print("{report.rows[3].parts}")  // [part(north), others]
 }
 ```
 
-demo/main.stet is a longer example, which `stet build demo/main.stet -o tmp/demo` builds.
+demo/main.stet is a longer example, which ends with a table that has subtotals and months across. `stet build demo/main.stet -o tmp/demo` builds it.
 
 ## Calls
 A `LevelMap<K, V>` has values of type V, under keys that have one K for each level. For levels of different types, make K a variant, such as `year(Int) | name(Text)`. A map with no levels holds one value at most, under the key `[]`.
@@ -66,14 +77,33 @@ A call that's refused changes nothing. It fails with `WrongKeySize`, with a `Lev
 
 Entries come a branch at a time. Branches are in the order that they were added, except that when one vanishes, its last sibling takes its place. `collapsed` combines in that order, and `==` ignores it.
 
+## Totals and reports
+A *summary* begins as `start`, and `step(so_far, key, value)` returns it with one more entry added. It may have any type, such as a sum or a list. Each summary is made from the entries that it covers, with their whole keys, in the order of `entries`. A step may see an entry more than once.
+
+| | |
+|-|-|
+| `totals(levels, start, step)` | A map with just those levels, in that order, and a summary wherever there are entries. With `[]`, it holds the grand total under the key `[]`, unless the map is empty. |
+| `report(down, start, step)` | A `Report { columns, rows }`, with the levels in `down` going down the page. |
+
+A `Row { parts, count, summary, cells }` says how many entries it covers, and their summary. The grand total has no parts and comes first, and each row is followed at once by those beneath it. Only an empty map's grand total covers nothing. Each part and column is a `Heading`, which is `:part(k)` or `:others`. A report and all that it holds can be printed, if K and the summary can.
+
+| A report's options | |
+|-|-|
+| `across: "month"` | That level's parts are the `columns`. A row has a `Cell { column, count, summary }` for each one where it has entries, in the columns' order. |
+| `order: (level, a, b) => …` | Whether `a` goes before `b`, among the sibling rows or the columns at the level of that name. Each is a `Sibling { part, count, summary }`, and a column's is of the whole map. Compare with `<` or `>`, and not `<=` or `>=`, so that ties stay in the order of their first entries. The default is `all_tied`. |
+| `limits: [("store", 5)]` | Keeps that many of the first siblings under each row, or of the columns. Any that are left become one `:others`, which comes last and has no rows beneath it. A limit is a `Size`, so it can be 0 but not less. |
+
+Names are checked before your functions run. One that the map lacks is `:unknown`, a level that's kept, shown or limited twice is `:repeated`, and one that's limited but not shown is `:missing`.
+
 ## Costs
 - A call on one key takes a hash lookup for each level.
 - Cutting at the outermost levels moves whole branches without visiting them. So does grafting there, where there's no branch yet, if the slice's levels are in the map's order. `slice` and `move` copy the entries that they select, and changing the levels copies every entry.
 - `graft_with` copies each existing value that it combines, so that a failure can leave the map as it was. To grow one large value a little at a time, use `update`.
+- `totals` and `report` copy each entry once, and `start` for each summary. `totals` steps through each entry once. `report` does so once for each row and cell that covers it, and once more at each level where it's put in order. A cell that's left out costs nothing.
 - Like a Map, a branch keeps the room that it once needed until it vanishes, and so does a copy or a slice of it. `filter` makes a map without that room.
 - Checking level names takes time in the square of their number, which shows at thousands of levels.
 
-On 100 × 100 × 100 entries, no call took more than about a second (test/large.stet).
+On 100 × 100 × 100 entries, no call took more than about a second, and nor did a report of a million entries with 100,000 rows and 100,000 columns (test/large.stet).
 
 ## What's proved
 Of every map:
@@ -101,14 +131,23 @@ Of levels:
 - `line_up` gives each of the deep map's keys `pair` of its value and its partner by level name, and has no other keys. `unmatched_in` gives just the shallow entries that are nobody's partner.
 - Each of these is refused with a `LevelError` just when a name is unknown, repeated or missing, even if a map is empty.
 
+Of totals and reports, whatever the order and limits:
+- `totals` has the levels that were named, and a key just where there are entries. Its value is what the step makes of just those entries, in the order of `entries`.
+- Each row's and cell's count and summary are those of just the entries that it covers, in that order. An `:others` covers the entries whose part has no row or column beside it.
+- The grand total comes first, and counts the whole map. No row, column or cell comes twice, and none but the grand total is empty.
+- A row's count is the sum of those directly beneath it, unless it's an `:others` or at the last level. With a level across, it's also the sum of its cells', and each cell's column is listed. Without one, there are no columns or cells.
+- Both calls are refused with a `LevelError` just when a name is unknown, repeated or missing, even if the map is empty.
+
 ### Where the proofs stop
-- They're checked for Int values under Int or Text keys. Your own function may be any that has no effects, changes no variable outside it, and doesn't itself fail with one of this package's failures. test/other_types.stet has the calls that it makes proved for variant keys and list values too.
+- They're checked for Int values and summaries under Int or Text keys. Your own function may be any that has no effects, changes no variable outside it, and doesn't itself fail with one of this package's failures. test/other_types.stet has the calls that it makes proved for variant keys and list values too.
 - They cover calls that return, and so don't rule out a panic, such as running out of stack, since a call recurses for each level.
 
 ### What's only tested
 - What `each` visits.
 - The order of `entries` and `children`.
+- The order of a report's columns and cells, and of its rows after the first. Which siblings a limit keeps, that only a limit makes an `:others`, and that no row is beneath one.
+- That names are checked before a step or an order runs, and how a report prints.
 - Which name a `LevelError` holds and why, the numbers in a `WrongKeySize`, and the failures' messages.
 - That a call stops at your function's first failure and passes it on, and that a failed `update` keeps what it did to an existing value.
 
-tests/ has examples, and compares generated runs of calls with a plain list of rows. Those runs include bad level names, keys of the wrong size and functions that fail. test/installed.sh runs the example above in a program that has added the package. Speed is only measured, by test/large.stet.
+tests/ has examples, and compares generated runs of calls with a plain list of rows. Those runs include bad level names, keys of the wrong size and functions that fail. Totals and reports are compared with plain versions too, under generated orders and limits. test/installed.sh runs the example above in a program that has added the package. Speed is only measured, by test/large.stet.
