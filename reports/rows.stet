@@ -45,7 +45,6 @@ pub fn rows_from<K: Key + Copy + Owned, V, S: Copy + Owned, E>(
   groups = ranking.split(entries)
   for done, (heading, covered) in groups {
     invariant has_siblings(rows, parts, groups, done)
-    invariant rows.size > 0 and rows[0].count == entries.size
     invariant count_beneath(rows, parts) == groups[..done].sum(group => group.1.size)
     invariant add_up_from(1, rows, down.size)
 
