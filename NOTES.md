@@ -1,7 +1,7 @@
 # Notes
 
 ## Open questions
-None.
+- What should a report do with entries whose part across isn't in the list of columns? The ticket says that the columns are the listed ones, but leaving those entries out of the cells would break rule 9, and leaving them out of the rows would break rule 11. For now they go in the "others" column, even with no limit. They could instead get columns of their own after the listed ones, or the report could be refused.
 
 ## Rules that must always hold
 1. I never find an empty branch, whatever I did to the map.
@@ -13,6 +13,8 @@ None.
 7. Every key has exactly one part for each level, and levels are matched by name, never by position.
 8. Every entry is counted exactly once in each total, row and cell that covers it, and in no other.
 9. Whatever the order and limits, a report's grand total counts the whole map, and a row's count is the sum of those directly beneath it, if any, and of its cells', if any.
+10. Unless a limit drops it, each part that I list is a column, once, in my order, whether or not it has entries.
+11. Listing the columns changes no row's parts, count, summary or place.
 
 ## Other rules
 - The levels of one map share one key type. A variant serves for a mix.
@@ -31,5 +33,7 @@ None.
 - If the function that's passed to `update` fails, a new entry isn't added, but what it did to an existing value stays.
 - If the names given to `totals` or `report` have several mistakes, an unknown name is reported before a repeated one, and that before a missing one. So a limit on a name that the map lacks is `:unknown`.
 - A level that `totals` is told to keep twice is `:repeated`.
-- A report summarizes every sibling before it applies a limit. So a step can fail on a summary that the report wouldn't have shown.
+- A report summarizes every sibling before it applies a limit, unless they're columns and there's a list. So a step can fail on a summary that the report wouldn't have shown.
 - A row has a cell in the "others" column for the parts that the whole report left out, however they rank in that row. An "others" row has cells like any other.
+- A part that's listed twice counts once toward a limit on the level across.
+- An empty list of columns is still a list, so all of the entries are in the "others" column.
