@@ -11,7 +11,7 @@ import ./levels as naming {
 }
 import ./reports/covering { add_up_from, covered_by, has_cells, is_outline }
 import ./reports/layout { can_show, shown_levels }
-import ./reports/ranking { rank }
+import ./reports/ranking { rank, rank_as_listed }
 import ./reports/report
 import ./reports/rows { columns_show_ranking, rows_from }
 import ./reports/summaries { borrowed, is_summary, summarize }

@@ -67,7 +67,8 @@ pub spec fn LevelMap.has_parts(self, key: [K], names: [Text], parts: [K]) -> Boo
 // Returns a grand total, rows beneath it for the levels in `down`, and columns for the one
 // `across`. Siblings come in the order of their first entries, unless `order(level, a, b)` says
 // that `a` goes before `b`. It has to be false for a tie. A limit keeps that many siblings, and
-// makes one `:others` of the rest.
+// makes one `:others` of the rest. `columns` lists the parts across, in place of `order`. Each is
+// then a column even if it has no entries, and entries with any other part are among the `:others`.
 pub fn LevelMap.report<K, V, S: Copy + Owned, E>(
   self,
   down: [Text],
@@ -76,6 +77,7 @@ pub fn LevelMap.report<K, V, S: Copy + Owned, E>(
   across: Str? = none,
   limits: [(Text, Size)] = [],
   order: fn(Str, Sibling<K, S>, Sibling<K, S>) -> Bool fails E = all_tied,
+  columns: [K]? = none,
 ) -> Report<K, S> fails LevelError | E {
   spec all = borrowed(@entries())
   spec positions = down.map(name => @levels.find(name) else 0)
@@ -94,7 +96,7 @@ pub fn LevelMap.report<K, V, S: Copy + Owned, E>(
     }
   }
 
-  claim if succeeds {
+  claim if succeeds and (columns is none or across is none) {
     result.columns == result.rows[0].cells.map(cell => cell.column)
   }
 
@@ -115,14 +117,22 @@ pub fn LevelMap.report<K, V, S: Copy + Owned, E>(
 
   listed = @entries()
   entries = borrowed(listed)
-  ranking = shown.get(down.size).map(level => rank(entries, level, start, step, order))
+  ranking = shown.get(down.size).map(level => {
+    if columns is some(parts) {
+      rank_as_listed(parts, level)
+    } else {
+      rank(entries, level, start, step, order)
+    }
+  })
+
   rows = rows_from([], entries, shown[..down.size], ranking, start, step, order)
   prove positions == shown[..down.size].map(level => Int(level.position))
 
-  // The grand total has a cell in every column.
-  columns = rows[0].cells.map(cell => cell.column)
-  proof columns_show_ranking(rows, columns, entries, positions, ranking, start, step)
-  Report { columns, rows }
+  // The grand total has a cell in every column that has entries.
+  filled = rows[0].cells.map(cell => cell.column)
+  headings = if ranking is some(ranked) { ranked.headings(filled.has(:others)) } else { [] }
+  proof columns_show_ranking(rows, headings, entries, positions, ranking, start, step)
+  Report { columns: headings, rows }
 }
 
 // The order that leaves siblings as their first entries come.

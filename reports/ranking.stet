@@ -34,6 +34,20 @@ pub fn rank<K: Key + Copy + Owned, V, S: Copy + Owned, E>(
   Ranking { position: level.position, kept: Set.of(siblings.map(sibling => sibling.part)) }
 }
 
+// Ranks these parts by where each first comes, and keeps as many as the level's limit allows.
+pub fn rank_as_listed<K: Key + Copy + Owned>(parts: [K], level: ShownLevel) -> Ranking<K> {
+  var distinct = Set.of(parts).into_list()
+  if level.limit is some(limit) { distinct.truncate(limit) }
+  Ranking { position: level.position, kept: Set.of(distinct) }
+}
+
+// Returns a heading for each part that's kept, in order, and then one for the others if asked.
+pub fn Ranking.headings(self, has_others: Bool) -> List<Heading<K>> {
+  var headings = @kept.map(part => Heading<K>.part(part))
+  if has_others { headings.push(:others) }
+  headings
+}
+
 // Returns a group for each heading that any of these entries come under, in order.
 pub fn Ranking.split<K, V>(self, entries: [read Entry<K, V>]) -> List<Group<K, V>> {
   claim @is_split(result, entries) and are_apart(result)

@@ -118,6 +118,108 @@ test "an empty map has no columns" {
   expect report.columns == [] and lines(report) == ["total (0, 0)"]
 }
 
+test "listed parts are the columns, and one with no entries has no cell" {
+  report = by_region(["jan", "feb", "mar", "apr"])
+  expect report.columns == [:part("jan"), :part("feb"), :part("mar"), :part("apr")]
+  expect lines(report) == [
+    "total (8, 60) | jan (3, 16) | feb (3, 13) | mar (2, 31)",
+    "north (5, 24) | jan (2, 12) | feb (2, 11) | mar (1, 1)",
+    "south (2, 34) | jan (1, 4) | mar (1, 30)",
+    "west (1, 2) | feb (1, 2)",
+  ]
+
+  // A limit that only drops empty columns makes no others.
+  limited = by_region(["jan", "feb", "mar", "apr"], limits: [("month", 3)])
+  expect limited.columns == [:part("jan"), :part("feb"), :part("mar")]
+  expect limited.rows == report.rows
+}
+
+fn by_region(months: [Text], limits: [(Text, Size)] = []) -> Report<Text, Int> {
+  monthly_sales().report(["region"], 0, add, across: "month", limits: limits, columns: months)
+}
+
+test "a slice's report has the listed columns too" {
+  west = monthly_sales().slice([("region", "west")])
+  report = west.report(["store"], 0, add, across: "month", columns: ["jan", "feb", "mar"])
+  expect report.columns == [:part("jan"), :part("feb"), :part("mar")]
+  expect lines(report) == ["total (1, 2) | feb (1, 2)", "truro (1, 2) | feb (1, 2)"]
+}
+
+test "the order applies to the rows, and isn't asked about listed columns" {
+  refuses_months = each(false, true)
+  report = monthly_sales()
+    .report(
+      ["region"],
+      0,
+      add,
+      across: "month",
+      limits: [("region", 1)],
+      order: (level, a, b) => {
+        if refuses_months and level == "month" { fail Unordered {} }
+        largest_first(level, a, b)
+      },
+      columns: ["feb", "apr", "jan", "mar"],
+    )
+  expect report.columns == [:part("feb"), :part("apr"), :part("jan"), :part("mar")]
+  expect lines(report) == [
+    "total (8, 60) | feb (3, 13) | jan (3, 16) | mar (2, 31)",
+    "south (2, 34) | jan (1, 4) | mar (1, 30)",
+    "* (6, 26) | feb (3, 13) | jan (2, 12) | mar (1, 1)",
+  ]
+}
+
+test "a limit keeps the first listed columns, empty or not" {
+  report = by_region(["apr", "mar", "jan", "feb"], limits: [("month", 2)])
+  expect report.columns == [:part("apr"), :part("mar"), :others]
+  expect lines(report) == [
+    "total (8, 60) | mar (2, 31) | * (6, 29)",
+    "north (5, 24) | mar (1, 1) | * (4, 23)",
+    "south (2, 34) | mar (1, 30) | * (1, 4)",
+    "west (1, 2) | * (1, 2)",
+  ]
+
+  // A part that's listed twice counts once.
+  expect by_region(["apr", "apr", "mar", "jan", "feb"], limits: [("month", 2)]) == report
+}
+
+test "a part that's listed twice keeps its first place" {
+  report =
+    monthly_sales().report([], 0, add, across: "month", columns: ["mar", "jan", "mar", "feb"])
+  expect report.columns == [:part("mar"), :part("jan"), :part("feb")]
+  expect lines(report) == ["total (8, 60) | mar (2, 31) | jan (3, 16) | feb (3, 13)"]
+}
+
+test "an empty map has the listed columns" {
+  report = no_monthly_sales().report(["region"], 0, add, across: "month", columns: ["jan", "feb"])
+  expect report.columns == [:part("jan"), :part("feb")] and lines(report) == ["total (0, 0)"]
+}
+
+test "without a level across, a list has no effect" {
+  report = monthly_sales().report(["region"], 0, add, columns: ["jan", "feb", "mar"])
+  expect report.columns == []
+  expect lines(report) == ["total (8, 60)", "north (5, 24)", "south (2, 34)", "west (1, 2)"]
+}
+
+test "entries whose part isn't listed are among the others, so the cells still add up" {
+  report = by_region(["feb", "apr"])
+  expect report.columns == [:part("feb"), :part("apr"), :others]
+  expect lines(report) == [
+    "total (8, 60) | feb (3, 13) | * (5, 47)",
+    "north (5, 24) | feb (2, 11) | * (3, 13)",
+    "south (2, 34) | * (2, 34)",
+    "west (1, 2) | feb (1, 2)",
+  ]
+
+  // They share that column with the parts that a limit drops, and don't fill room that it leaves.
+  expect by_region(["feb", "apr", "mar"], limits: [("month", 2)]) == report
+  expect by_region(["feb", "apr"], limits: [("month", 9)]) == report
+}
+
+test "an empty list leaves only the others" {
+  report = monthly_sales().report([], 0, add, across: "month", columns: [])
+  expect report.columns == [:others] and lines(report) == ["total (8, 60) | * (8, 60)"]
+}
+
 test "a report checks its names before any function runs" {
   sales = if each(false, true) { monthly_sales() } else { no_monthly_sales() }
   expect check_names(sales, ["shop"], []) fails :unknown("shop")
