@@ -1,4 +1,4 @@
-// Compares totals and reports with plain versions, written from the ticket. Those search the list
+// Compares totals and reports with plain versions, written from the tickets. Those search the list
 // of entries for each part, and judge a part by one number. A summary spells out each key and value
 // that its step saw, so an entry that's lost, doubled or out of order shows.
 import levelmap { Cell, Entry, Heading, Report, Row }
@@ -7,6 +7,9 @@ import ./drawn { Depth, Parts, Subject, max_levels, shuffled }
 type Entries = List<Entry<Int, Text>>
 type Measure = nothing | part | count | summary
 type Limit = Int where 0 <= it <= 3
+
+// Entries have only the first three of these parts.
+type ListedPart = Int where 0 <= it <= 4
 
 data LevelPlan { measure: Measure, is_reversed: Bool, limit: Limit? }
 
@@ -40,8 +43,10 @@ test "a report agrees with a search for each row and cell" (
   added: List<Parts>,
   removed: [Parts; 4],
   plan: Plan,
+  drawn_list: List<ListedPart>,
 ) {
   map = map_of(depth, added, removed)
+  listed: List<Int>? = if each(false, true) { drawn_list.map(Int) } else { none }
   var down = plan.shown(map)
   limits = down.filter_map(level => some((level, Size(try plan.at(level).limit))))
   across = if plan.has_columns { down.pop() } else { none }
@@ -52,12 +57,14 @@ test "a report agrees with a search for each row and cell" (
     across: across,
     limits: limits,
     order: (level, a, b) => {
+      expect listed is none or across != level
       plan.at(level).score(a.part, a.count, a.summary)
         < plan.at(level).score(b.part, b.count, b.summary)
     },
+    columns: listed,
   )
 
-  columns = if across is some(level) { plan.groups(map.entries(), level) } else { [] }
+  columns = if across is some(level) { plan.columns(map.entries(), level, listed) } else { [] }
   expect report.columns == columns.map(column => column.0)
   expect report.rows == plan.rows([], map.entries(), down, columns)
 
@@ -127,6 +134,24 @@ fn Plan.groups(self, entries: Entries, level: Str) -> List<(Heading<Int>, Entrie
   }
 
   groups
+}
+
+fn Plan.columns(
+  self,
+  entries: Entries,
+  level: Str,
+  listed: List<Int>?,
+) -> List<(Heading<Int>, Entries)> {
+  parts = listed else return @groups(entries, level)
+  var left = copy entries, columns = List<(Heading<Int>, Entries)>()
+  for at, part in parts {
+    if @at(level).limit is some(limit) and columns.size == limit { break }
+    if parts[..at].has(part) { continue }
+    columns.push((:part(part), left.filter(entry => part_at(entry, level) == part)))
+    left.retain(entry => part_at(entry, level) != part)
+  }
+
+  if left.is_empty() { columns } else { columns + [(:others, left)] }
 }
 
 fn Plan.rows(
