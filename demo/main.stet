@@ -2,7 +2,7 @@
 import levelmap { Collisions, Heading, LevelMap, Report }
 import unicode
 
-const months: List<Text> = ["jan", "feb", "mar"]
+const months: List<Text> = ["jan", "feb", "mar", "apr"]
 
 data NoPrice {}
 
@@ -35,11 +35,11 @@ fn main() {
   sales.remove(["south", "bath", "jam"])
   print_map("Sales", sales)
 
-  print_quarter()
+  print_year_to_date()
 }
 
-// Shows each region's best store and the rest, with the months across in the calendar's order.
-fn print_quarter() {
+// Shows each region's best store and the rest, with the months across. April has no sales yet.
+fn print_year_to_date() {
   var sales = LevelMap<Text, Int>.new(["region", "store", "month"])
   sales.put(["north", "leeds", "feb"], 3)
   sales.put(["north", "leeds", "jan"], 5)
@@ -55,18 +55,11 @@ fn print_quarter() {
     (sum, _, sold) => sum + sold,
     across: "month",
     limits: [("store", 1)],
-    order: (level, a, b) => {
-      if level == "month" {
-        month_number(a.part) < month_number(b.part)
-      } else {
-        a.summary > b.summary
-      }
-    },
+    order: (_, a, b) => a.summary > b.summary,
+    columns: months,
   )
-  print_table("First quarter", report)
+  print_table("Year to date", report)
 }
-
-fn month_number(month: Str) -> Size { months.find(month) else panic("{month} isn't a month") }
 
 fn print_table(title: Str, report: Report<Text, Int>) {
   var lines: List<List<Text>> = [[title, "total"] + report.columns.map(label)]

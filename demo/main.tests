@@ -31,13 +31,13 @@ test "the demo prints its reports" {
         leeds (2 entries)
           tea: 12
           jam: 2
-    First quarter  total  jan  feb  mar
-    all               58   16   11   31
-      south           34    4    -   30
-        bath          34    4    -   30
-      north           24   12   11    1
-        hull           9    -    8    1
-        (others)      15   12    3    -
+    Year to date  total  jan  feb  mar  apr
+    all              58   16   11   31    -
+      south          34    4    -   30    -
+        bath         34    4    -   30    -
+      north          24   12   11    1    -
+        hull          9    -    8    1    -
+        (others)     15   12    3    -    -
 
     """
 }
