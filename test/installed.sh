@@ -75,6 +75,10 @@ fn main() {
   if heading is :part(name) { Console.print("{name.word} {row.count} {row.summary}") }
   Console.print("{heading} {cell.column} {heading == report.columns[0]} {cell.count} {cell.summary}")
   Console.print("{report}")
+
+  months = [Name { word: "feb" }, Name { word: "jan" }]
+  listed = sales.report([], 0, (sum, _, sold) => sum + sold, across: "month", columns: months)
+  Console.print("{listed.columns}")
 }
 END
 cells='count: 1, summary: 5.5, cells: [Cell { column: others, count: 1, summary: 5.5 }]'
@@ -82,4 +86,5 @@ expect_output <<END
 others 1 5.5
 part(others) others false 1 5.5
 Report { columns: [others], rows: [Row { parts: [], $cells }, Row { parts: [part(others)], $cells }] }
+[part(feb), part(jan)]
 END

@@ -1,5 +1,5 @@
 // Times each kind of call on a map of a million entries, and checks what it returns.
-import levelmap { Collisions, LevelMap }
+import levelmap { Collisions, Heading, LevelMap }
 
 // The number of parts at each of the three levels.
 const side = 100
@@ -86,6 +86,17 @@ fn time_wide_reports() {
     report.columns.size == width
       and report.rows.size == width + 1
       and report.rows[1..].all(row => row.cells.size == 10)
+  })
+
+  // Half of the listed days have no sales, and half of the days with sales aren't listed.
+  days = List.filled_by(width, n => "day {width + width / 2 - 1 - n}")
+  time("wide report with listed columns", () => {
+    report = sales.report(["store"], 0, add, across: "day", columns: days + days)
+    filled = report.rows[0].cells.map(cell => cell.column)
+    report.columns == days.map(day => Heading<Text>.part(day)) + [:others]
+      and filled == report.columns[width / 2..]
+      and report.rows.size == width + 1
+      and report.rows[1..].all(row => row.cells.sum(cell => Int(cell.count)) == 10)
   })
 
   // This would take quadratic time if a summary were copied at each step.

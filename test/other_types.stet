@@ -38,6 +38,11 @@ fn main() {
   )
   confirm("report", best.rows.map(row => row.cells[0].summary) == [11.0, 7.0, 4.0])
 
+  years: List<Part> = [:year(2025), :year(2026)]
+  listed =
+    marks.report([], 0.0, (sum, _, list) => sum + F64(list[0]), across: "year", columns: years)
+  confirm("listed columns", listed.columns == [:part(:year(2025)), :part(:year(2026))])
+
   marks.move([("year", :year(2026))], [("year", :year(2027))]) catch Collisions { .. } {
     fail WrongAnswer { call: "move" }
   }

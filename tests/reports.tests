@@ -220,6 +220,24 @@ test "an empty list leaves only the others" {
   expect report.columns == [:others] and lines(report) == ["total (8, 60) | * (8, 60)"]
 }
 
+test "columns of any key type can be listed" {
+  expect_listed<Bool>(true, false)
+  expect_listed<u8>(9, 0)
+  expect_listed<Int?>(none, some(0))
+  expect_listed<List<Text>>([], [""])
+  expect_listed<(Int, Text)>((1, "a"), (1, "b"))
+  expect_listed<Heading<Text>>(:others, :part("others"))
+}
+
+fn expect_listed<K: Key + Copy + Owned>(empty: K, filled: K) {
+  var map = LevelMap<K, Int>.new(["across"])
+  map.put([filled], 5)
+  report =
+    map.report([], 0, (_, _, sold) => sold, across: "across", columns: [empty, filled, empty])
+  expect report.columns == [:part(empty), :part(filled)]
+  expect report.rows[0].cells.map(cell => cell.column) == [:part(filled)]
+}
+
 test "a report checks its names before any function runs" {
   sales = if each(false, true) { monthly_sales() } else { no_monthly_sales() }
   expect check_names(sales, ["shop"], []) fails :unknown("shop")
