@@ -9,8 +9,11 @@ import ./levels as naming {
   are_among, are_distinct, check_distinct, check_known, check_none_missing, is_reordering, parts_at,
   pick, position_of, positions_of,
 }
-import ./reports/covering { add_up_from, covered_by, has_cells, is_outline }
-import ./reports/layout { can_show, shown_levels }
+import ./reports/covering {
+  add_up_from, are_first_listed, are_headings, covered_by, has_cells, has_other_parts, is_outline,
+  parts_in,
+}
+import ./reports/layout { can_show, limit_on, shown_levels }
 import ./reports/ranking { rank, rank_as_listed }
 import ./reports/report
 import ./reports/rows { columns_show_ranking, rows_from }

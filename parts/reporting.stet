@@ -100,6 +100,14 @@ pub fn LevelMap.report<K, V, S: Copy + Owned, E>(
     result.columns == result.rows[0].cells.map(cell => cell.column)
   }
 
+  // The listed parts come first, and the others follow just when some entry has none of them.
+  claim if succeeds and across is some(name) and columns is some(parts) {
+    kept = parts_in(result.columns)
+    @levels.find(name) is some(position)
+      and are_first_listed(kept, parts, limit_on(name, limits))
+      and are_headings(result.columns, kept, has_other_parts(all, position, kept))
+  }
+
   claim if succeeds and across is none {
     every row in result.rows { row.cells.is_empty() }
   }

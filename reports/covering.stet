@@ -52,6 +52,7 @@ pub spec fn has_cells<K: Key + Copy, V, S: Copy + Owned, E>(
 
   row.cells.sum(cell => cell.count) == row.count
     and row.cells.all_distinct(cell => cell.column)
+    and follows(row.cells.map(cell => cell.column), columns)
     and every cell in row.cells {
       inside = in_column(columns, cell.column, covered, position)
       columns.has(cell.column)
@@ -59,6 +60,13 @@ pub spec fn has_cells<K: Key + Copy, V, S: Copy + Owned, E>(
         and cell.count == inside.size
         and is_summary(cell.summary, inside, start, step)
     }
+}
+
+// Whether these items come in the order that they first do in `order`.
+pub spec fn follows<T: Key>(items: [T], order: [T]) -> Bool {
+  every j in 0..items.size {
+    every i in 0..j { comes_before(items[i], items[j], order) }
+  }
 }
 
 pub spec fn in_column<K: Key + Copy, V>(
@@ -79,6 +87,54 @@ pub spec fn is_in_column<K: Key + Copy>(
 ) -> Bool {
   key.get(position) is some(part)
     and column == if columns.has(:part(part)) { :part(part) } else { :others }
+}
+
+// Whether `kept` has the listed parts, each once and in the order that they first come, and only
+// leaves out those that come after it has reached the limit.
+pub spec fn are_first_listed<K: Key>(kept: [K], listed: [K], limit: Size?) -> Bool {
+  opaque
+
+  (if limit is some(most) { kept.size <= most })
+    and (every part in kept { listed.has(part) })
+    and follows(kept, listed)
+    and every part in listed {
+      kept.has(part)
+        or (limit is some(most)
+          and kept.size == most
+          and every other in kept { comes_before(other, part, listed) })
+    }
+}
+
+spec fn comes_before<K: Key>(a: K, b: K, listed: [K]) -> Bool {
+  listed.find(a) is some(first) and listed.find(b) is some(second) and first < second
+}
+
+// Whether there's a heading for each of these parts, in order, and then at most the others.
+pub spec fn are_headings<K: Key + Copy>(
+  headings: [Heading<K>],
+  parts: [K],
+  has_others: Bool,
+) -> Bool {
+  headings.size == parts.size + Int(has_others) and every i, heading in headings {
+    match heading {
+      :part(part) => i < parts.size and part == parts[i]
+      :others => i == parts.size
+    }
+  }
+}
+
+pub spec fn parts_in<K: Key + Copy>(headings: [Heading<K>]) -> [K] {
+  headings.filter_map(heading => if heading is :part(part) { some(part) } else { none })
+}
+
+pub spec fn has_other_parts<K: Key, V>(
+  entries: [read Entry<K, V>],
+  position: Int,
+  parts: [K],
+) -> Bool {
+  any entry in entries {
+    entry.key.get(position) is some(part) and not parts.has(part)
+  }
 }
 
 // The sum of the counts of the rows that are directly beneath the one with these parts.

@@ -13,6 +13,10 @@ pub fn shown_levels(names: [Text], limits: [(Text, Size)], levels: [Text]) -> Li
     result.size == names.size and every i, name in names { levels.find(name) == result[i].position }
   }
 
+  claim if succeeds {
+    every i, name in names { result[i].limit == limit_on(name, limits) }
+  }
+
   limited = limits.map(limit => limit.0)
   check_known(names, levels)
   check_known(limited, levels)
@@ -34,4 +38,8 @@ pub spec fn can_show(names: [Text], limits: [(Text, Size)], levels: [Text]) -> B
     and are_distinct(names)
     and are_among(limited, names)
     and are_distinct(limited)
+}
+
+pub spec fn limit_on(name: Str, limits: [(Text, Size)]) -> Size? {
+  if limits.find_where(limit => limit.0 == name) is some(at) { limits[at].1 } else { none }
 }

@@ -3,6 +3,7 @@
 part ranking_proofs
 
 import ../tree/tree { Entry }
+import ./covering { are_first_listed, are_headings, has_other_parts, parts_in }
 import ./layout { ShownLevel }
 import ./report { Heading, Sibling }
 import ./summaries { summarize }
@@ -22,6 +23,7 @@ pub fn rank<K: Key + Copy + Owned, V, S: Copy + Owned, E>(
   order: fn(Str, Sibling<K, S>, Sibling<K, S>) -> Bool fails E,
 ) -> Ranking<K> fails E {
   claim if succeeds { result.position == level.position }
+  claim if succeeds { result.is_filled_by(entries) }
 
   // The groups are in the order of their first entries, and the sort keeps that for ties.
   groups = entries.group_by(entry => entry.key[level.position])
@@ -36,13 +38,26 @@ pub fn rank<K: Key + Copy + Owned, V, S: Copy + Owned, E>(
 
 // Ranks these parts by where each first comes, and keeps as many as the level's limit allows.
 pub fn rank_as_listed<K: Key + Copy + Owned>(parts: [K], level: ShownLevel) -> Ranking<K> {
-  var distinct = Set.of(parts).into_list()
-  if level.limit is some(limit) { distinct.truncate(limit) }
-  Ranking { position: level.position, kept: Set.of(distinct) }
+  claim result.position == level.position
+  claim are_first_listed(result.parts(), parts, level.limit)
+
+  var kept = Set<K>()
+  for at, part in parts {
+    invariant are_first_listed(kept.items().map(item => item.key), parts[..at], level.limit)
+
+    if level.limit != kept.size { kept.add(part) }
+  }
+
+  Ranking { position: level.position, kept }
 }
+
+// The parts that are kept, in order.
+pub spec fn Ranking.parts(self) -> [K] { @kept.items().map(item => item.key) }
 
 // Returns a heading for each part that's kept, in order, and then one for the others if asked.
 pub fn Ranking.headings(self, has_others: Bool) -> List<Heading<K>> {
+  claim are_headings(result, @parts(), has_others)
+
   var headings = @kept.map(part => Heading<K>.part(part))
   if has_others { headings.push(:others) }
   headings
@@ -51,6 +66,7 @@ pub fn Ranking.headings(self, has_others: Bool) -> List<Heading<K>> {
 // Returns a group for each heading that any of these entries come under, in order.
 pub fn Ranking.split<K, V>(self, entries: [read Entry<K, V>]) -> List<Group<K, V>> {
   claim @is_split(result, entries) and are_apart(result)
+  claim @are_in_order(result.map(group => group.0))
   claim result.sum(group => group.1.size) == entries.size
 
   // This doesn't go through `kept`, since a row may have entries in only a few of many columns.
@@ -98,6 +114,43 @@ pub spec fn are_apart<K: Key, V>(groups: [Group<K, V>]) -> Bool {
   every j in 0..groups.size {
     every i in 0..j { groups[i].0 != groups[j].0 and groups[i].0 is not :others }
   }
+}
+
+// Whether each part that's kept has some of these entries.
+pub spec fn Ranking.is_filled_by<K, V>(self, entries: [read Entry<K, V>]) -> Bool {
+  every part: K {
+    if @kept.has(part) { has_part(entries, @position, part) }
+  }
+}
+
+// Every key is long enough, but leaving that out makes `rank` much quicker to prove.
+pub spec fn has_part<K: Key, V>(entries: [read Entry<K, V>], position: Int, part: K) -> Bool {
+  opaque
+
+  any entry in entries {
+    entry.key.get(position) is none or entry.key[position] == part
+  }
+}
+
+pub spec fn Ranking.are_in_order(self, headings: [Heading<K>]) -> Bool {
+  opaque
+
+  every j in 0..headings.size {
+    every i in 0..j { @place(headings[i]) < @place(headings[j]) }
+  }
+}
+
+pub spec fn Ranking.place(self, heading: Heading<K>) -> Int {
+  if heading is :part(part) and @kept.position(part) is some(at) { at } else { @kept.size }
+}
+
+// Whether these are the headings of the parts that are kept, and of any entries that are left.
+pub spec fn Ranking.is_shown_by<K, V>(
+  self,
+  columns: [Heading<K>],
+  entries: [read Entry<K, V>],
+) -> Bool {
+  are_headings(columns, @parts(), has_other_parts(entries, @position, @parts()))
 }
 
 pub spec fn Ranking.keeps(self, heading: Heading<K>) -> Bool {

@@ -47,3 +47,31 @@ proof fn counts_add<T: Exact>(
 
   if items.size > 0 { counts_add(items[..items.size - 1], first, second, either) }
 }
+
+// The headings are those of the parts that are kept, each at its place.
+pub proof fn headings_have_places<K: Key + Copy + Owned>(
+  ranking: Ranking<K>,
+  columns: [Heading<K>],
+  has_others: Bool,
+) {
+  require are_headings(columns, ranking.parts(), has_others)
+
+  claim parts_in(columns) == ranking.parts()
+  claim every part: K { ranking.parts().has(part) == ranking.keeps(:part(part)) }
+  claim every column: Heading<K> {
+    columns.has(column) == if column is :others { has_others } else { ranking.keeps(column) }
+  }
+
+  claim every at, column in columns { ranking.place(column) == at and columns.find(column) == at }
+
+  parts_of_headings(columns, ranking.parts(), has_others)
+}
+
+proof fn parts_of_headings<K: Key + Copy>(headings: [Heading<K>], parts: [K], has_others: Bool) {
+  require are_headings(headings, parts, has_others)
+  claim parts_in(headings) == parts
+
+  if headings.size > 0 {
+    parts_of_headings(headings[..headings.size - 1], parts[..headings.size - 1], false)
+  }
+}

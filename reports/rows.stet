@@ -4,11 +4,11 @@ part row_proofs
 
 import ../tree/tree { Entry }
 import ./covering {
-  add_up_from, agrees, count_beneath, covered_by, covers, has_cells, in_column, is_in_column,
-  is_outline, is_shown,
+  add_up_from, agrees, are_headings, count_beneath, covered_by, covers, follows, has_cells,
+  has_other_parts, in_column, parts_in, is_in_column, is_outline, is_shown,
 }
 import ./layout { ShownLevel }
-import ./ranking { Group, Ranking, are_apart, rank }
+import ./ranking { Group, Ranking, are_apart, has_part, headings_have_places, rank }
 import ./report { Cell, Heading, Row, Sibling }
 import ./summaries { is_summary, summarize }
 
@@ -109,6 +109,7 @@ pub spec fn are_cells<K: Key + Copy + Owned, V, S: Copy + Owned, E>(
 
   cells.sum(cell => cell.count) == entries.size
     and cells.all_distinct(cell => cell.column)
+    and columns.are_in_order(cells.map(cell => cell.column))
     and (every entry in entries {
       any cell in cells { columns.puts_under(cell.column, entry.key) }
     })
