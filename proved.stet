@@ -135,7 +135,7 @@ pub fn total_any<E>(
   map.totals(levels, start, step)
 }
 
-// Whatever the step and the order, a report is only refused for its names.
+// Whatever the step, the order and the columns, a report is only refused for its names.
 pub fn report_any<E>(
   map: LevelMap<Text, Int>,
   down: [Text],
@@ -144,10 +144,37 @@ pub fn report_any<E>(
   across: Text?,
   limits: [(Text, Size)],
   order: fn(Str, Sibling<Text, Int>, Sibling<Text, Int>) -> Bool fails E,
+  columns: List<Text>?,
 ) -> Report<Text, Int> {
   spec names = if across is some(name) { down + [name] } else { down }
 
   claim (fails LevelError) == not can_show(names, limits, map.levels)
 
-  map.report(down, start, step, across, limits, order)
+  map.report(down, start, step, across, limits, order, columns)
+}
+
+// Listing the columns changes no row's parts, count, summary or place.
+pub fn report_with_and_without_list<E>(
+  map: LevelMap<Text, Int>,
+  down: [Text],
+  start: Int,
+  step: fn(take Int, [Text], Int) -> Int fails E,
+  across: Text?,
+  limits: [(Text, Size)],
+  order: fn(Str, Sibling<Text, Int>, Sibling<Text, Int>) -> Bool fails E,
+  columns: [Text],
+) -> (Report<Text, Int>, Report<Text, Int>) {
+  claim if succeeds {
+    (listed, plain) = result
+    listed.rows.size == plain.rows.size and every i, row in listed.rows {
+      row.parts == plain.rows[i].parts
+        and row.count == plain.rows[i].count
+        and row.summary == plain.rows[i].summary
+    }
+  }
+
+  (
+    map.report(down, start, step, across, limits, order, columns),
+    map.report(down, start, step, across, limits, order),
+  )
 }

@@ -1,6 +1,6 @@
 // Makes a report's rows.
 
-part row_proofs
+part bare_rows, row_proofs
 
 import ../tree/tree { Entry }
 import ./covering {
@@ -36,6 +36,10 @@ pub fn rows_from<K: Key + Copy + Owned, V, S: Copy + Owned, E>(
 
   claim if succeeds and parts.has(:others) { result.size == 1 }
   claim if succeeds { add_up_from(0, result, down.size) }
+  claim if succeeds {
+    identical(without_cells(result), bare_rows(parts, entries, down, start, step, order))
+  }
+
   claim if succeeds and are_its_own { all_sum_up(result, entries, positions, across, start, step) }
 
   var rows: List<Row<K, S>> = [row_of(parts, entries, across, start, step)]
@@ -47,6 +51,12 @@ pub fn rows_from<K: Key + Copy + Owned, V, S: Copy + Owned, E>(
     invariant has_siblings(rows, parts, groups, done)
     invariant count_beneath(rows, parts) == groups[..done].sum(group => group.1.size)
     invariant add_up_from(1, rows, down.size)
+    invariant identical(
+      without_cells(rows),
+      [(parts, entries.size, some(rows[0].summary))]
+        + bare_siblings(parts, groups, done, down, start, step, order),
+    )
+    invariant is_summary(rows[0].summary, entries, start, step)
 
     // A row's entries don't change as later rows are added, since the others come last.
     invariant if are_its_own { all_sum_up(rows, entries, positions, across, start, step) }
