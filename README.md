@@ -92,6 +92,7 @@ A `Row { parts, count, summary, cells }` says how many entries it covers, and th
 | `across: "month"` | That level's parts are the `columns`. A row has a `Cell { column, count, summary }` for each one where it has entries, in the columns' order. |
 | `order: (level, a, b) => …` | Whether `a` goes before `b`, among the sibling rows or the columns at the level of that name. Each is a `Sibling { part, count, summary }`, and a column's is of the whole map. Compare with `<` or `>`, and not `<=` or `>=`, so that ties stay in the order of their first entries. The default is `all_tied`. |
 | `limits: [("store", 5)]` | Keeps that many of the first siblings under each row, or of the columns. Any that are left become one `:others`, which comes last and has no rows beneath it. A limit is a `Size`, so it can be 0 but not less. |
+| `columns: ["jan", "feb"]` | Makes these parts the columns, in this order, even if they have no entries. One that's listed twice keeps its first place, and `order` isn't asked about them. A limit keeps that many of the first, empty or not. Entries whose part is dropped or isn't listed go in an `:others` column, which is only there if there are any. Without `across`, the list has no effect. |
 
 Names are checked before your functions run. One that the map lacks is `:unknown`, a level that's kept, shown or limited twice is `:repeated`, and one that's limited but not shown is `:missing`.
 
@@ -103,7 +104,7 @@ Names are checked before your functions run. One that the map lacks is `:unknown
 - Like a Map, a branch keeps the room that it once needed until it vanishes, and so does a copy or a slice of it. `filter` makes a map without that room.
 - Checking level names takes time in the square of their number, which shows at thousands of levels.
 
-On 100 × 100 × 100 entries, no call took more than about a second, and nor did a report of a million entries with 100,000 rows and 100,000 columns (test/large.stet).
+On 100 × 100 × 100 entries, no call took more than about a second, and nor did a report of a million entries with 100,000 rows and 100,000 columns, listed or not (test/large.stet).
 
 ## What's proved
 Of every map:
@@ -131,11 +132,13 @@ Of levels:
 - `line_up` gives each of the deep map's keys `pair` of its value and its partner by level name, and has no other keys. `unmatched_in` gives just the shallow entries that are nobody's partner.
 - Each of these is refused with a `LevelError` just when a name is unknown, repeated or missing, even if a map is empty.
 
-Of totals and reports, whatever the order and limits:
+Of totals and reports, whatever the order, limits and list of columns:
 - `totals` has the levels that were named, and a key just where there are entries. Its value is what the step makes of just those entries, in the order of `entries`.
 - Each row's and cell's count and summary are those of just the entries that it covers, in that order. An `:others` covers the entries whose part has no row or column beside it.
-- The grand total comes first, and counts the whole map. No row, column or cell comes twice, and none but the grand total is empty.
-- A row's count is the sum of those directly beneath it, unless it's an `:others` or at the last level. With a level across, it's also the sum of its cells', and each cell's column is listed. Without one, there are no columns or cells.
+- The grand total comes first, and counts the whole map. No row, column or cell comes twice, and none is empty but the grand total or a column that you listed.
+- A row's count is the sum of those directly beneath it, unless it's an `:others` or at the last level. With a level across, it's also the sum of its cells', and its cells are in the report's columns, in their order. Without one, there are no columns or cells.
+- With a level across and a list, the columns are the listed parts, each once and in the order that they first come, up to any limit. An `:others` follows just when some entry has none of those parts.
+- If a report succeeds both with a list and without, the two have the same rows in the same order, with the same parts, counts and summaries.
 - Both calls are refused with a `LevelError` just when a name is unknown, repeated or missing, even if the map is empty.
 
 ### Where the proofs stop
@@ -145,9 +148,9 @@ Of totals and reports, whatever the order and limits:
 ### What's only tested
 - What `each` visits.
 - The order of `entries` and `children`.
-- The order of a report's columns and cells, and of its rows after the first. Which siblings a limit keeps, that only a limit makes an `:others`, and that no row is beneath one.
-- That names are checked before a step or an order runs, and how a report prints.
+- The order of a report's rows after the first, and of its columns when there's no list. Which of those a limit keeps, that only a limit makes an `:others` among them, and that no row is beneath one.
+- That names are checked before a step or an order runs, that the order isn't asked about listed columns, and how a report prints.
 - Which name a `LevelError` holds and why, the numbers in a `WrongKeySize`, and the failures' messages.
 - That a call stops at your function's first failure and passes it on, and that a failed `update` keeps what it did to an existing value.
 
-tests/ has examples, and compares generated runs of calls with a plain list of rows. Those runs include bad level names, keys of the wrong size and functions that fail. Totals and reports are compared with plain versions too, under generated orders and limits. test/installed.sh runs the example above in a program that has added the package. Speed is only measured, by test/large.stet.
+tests/ has examples, and compares generated runs of calls with a plain list of rows. Those runs include bad level names, keys of the wrong size and functions that fail. Totals and reports are compared with plain versions too, under generated orders, limits and lists of columns. test/installed.sh runs the example above in a program that has added the package. Speed is only measured, by test/large.stet.
