@@ -63,15 +63,4 @@ pub proof fn headings_have_places<K: Key + Copy + Owned>(
   }
 
   claim every at, column in columns { ranking.place(column) == at and columns.find(column) == at }
-
-  parts_of_headings(columns, ranking.parts(), has_others)
-}
-
-proof fn parts_of_headings<K: Key + Copy>(headings: [Heading<K>], parts: [K], has_others: Bool) {
-  require are_headings(headings, parts, has_others)
-  claim parts_in(headings) == parts
-
-  if headings.size > 0 {
-    parts_of_headings(headings[..headings.size - 1], parts[..headings.size - 1], false)
-  }
 }

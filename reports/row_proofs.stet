@@ -205,7 +205,6 @@ pub proof fn columns_show_ranking<K: Key + Copy + Owned, V, S: Copy + Owned, E>(
   }
 
   if across is some(ranking) {
-    prove are_cells(rows[0].cells, entries, ranking, start, step)
     totals_fill_columns(rows[0].cells, columns, entries, ranking, start, step)
     prove every row in rows {
       has_cells(
@@ -248,11 +247,7 @@ proof fn cells_follow_columns<K: Key + Copy + Owned, V, S: Copy + Owned, E>(
   claim has_cells(row, covered, columns, ranking.position, start, step)
 
   prove follows(row.cells.map(cell => cell.column), columns) by {
-    prove every cell in row.cells { columns.has(cell.column) } by {
-      prove any entry in covered { ranking.puts_under(cell.column, entry.key) }
-    }
-
-    prove ranking.are_in_order(row.cells.map(cell => cell.column))
+    prove every cell in row.cells { columns.has(cell.column) }
   }
 }
 
@@ -279,17 +274,9 @@ proof fn totals_fill_columns<K: Key + Copy + Owned, V, S: Copy + Owned, E>(
     any entry in entries { ranking.puts_under(column, entry.key) }
   }
 
-  prove every entry in entries {
-    any column in filled { ranking.puts_under(column, entry.key) }
-  }
-
   if ranking.is_filled_by(entries) {
-    prove every column in filled { columns.has(column) }
     prove every column in columns { filled.has(column) } by {
-      if column is :part(part) {
-        prove has_part(entries, ranking.position, part)
-        prove any entry in entries { ranking.puts_under(column, entry.key) }
-      }
+      if column is :part(part) { prove has_part(entries, ranking.position, part) }
     }
 
     same_members_sorted(filled, columns, (a, b) => ranking.place(a) < ranking.place(b))
