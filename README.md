@@ -134,21 +134,24 @@ Of levels:
 
 Of totals and reports, whatever the order, limits and list of columns:
 - `totals` has the levels that were named, and a key just where there are entries. Its value is what the step makes of just those entries, in the order of `entries`.
-- Each row's and cell's count and summary are those of just the entries that it covers, in that order. An `:others` covers the entries whose part has no row or column beside it.
+- Each row and cell counts and summarizes just the entries that it covers, in the order of `entries`. An `:others` covers the entries that its sibling rows, or the other columns, leave over.
 - The grand total comes first, and counts the whole map. No row, column or cell comes twice, and none is empty but the grand total or a column that you listed.
-- A row's count is the sum of those directly beneath it, unless it's an `:others` or at the last level. With a level across, it's also the sum of its cells', and its cells are in the report's columns, in their order. Without one, there are no columns or cells.
-- With a level across and a list, the columns are the listed parts, each once and in the order that they first come, up to any limit. An `:others` follows just when some entry has none of those parts.
+- A row's count is the sum of those directly beneath it, unless it's an `:others` or at the last level.
+- With a level across, a row's cells add up to its count. Each is in one of the report's columns, and they come in the columns' order. With no level across, there are no columns or cells.
+- With a level across and a list, each part that you list is a column, once and in your order, up to any limit. The only other column is a last `:others`, which is there just when some entry's part has no column of its own.
 - If a report succeeds both with a list and without, the two have the same rows in the same order, with the same parts, counts and summaries.
 - Both calls are refused with a `LevelError` just when a name is unknown, repeated or missing, even if the map is empty.
 
 ### Where the proofs stop
-- They're checked for Int values and summaries under Int or Text keys. Your own function may be any that has no effects, changes no variable outside it, and doesn't itself fail with one of this package's failures. test/other_types.stet has the calls that it makes proved for variant keys and list values too.
-- They cover calls that return, and so don't rule out a panic, such as running out of stack, since a call recurses for each level.
+- Each rule is proved for Int values and summaries, and for Int keys or Text keys, though not always both. The same code runs for every type. The calls in test/other_types.stet are also proved for variant keys and list values.
+- They hold for any function that you pass, as long as it has no effects, changes no variable outside it, and doesn't itself fail with one of this package's failures.
+- They don't rule out a panic. For example, a call recurses for each level, so enough levels could use up the stack.
 
 ### What's only tested
 - What `each` visits.
 - The order of `entries` and `children`.
-- The order of a report's rows after the first, and of its columns when there's no list. Which of those a limit keeps, that only a limit makes an `:others` among them, and that no row is beneath one.
+- That a report's rows follow your order and limits, and that its columns do when there's no list. The proofs say that the numbers shown are right, but not which parts are shown and which go in `:others`, even with no limit.
+- That each row is followed at once by those beneath it, and that an `:others` row comes last and has none beneath it.
 - That names are checked before a step or an order runs, that the order isn't asked about listed columns, and how a report prints.
 - Which name a `LevelError` holds and why, the numbers in a `WrongKeySize`, and the failures' messages.
 - That a call stops at your function's first failure and passes it on, and that a failed `update` keeps what it did to an existing value.
