@@ -1,7 +1,7 @@
 # Notes
 
 ## Open questions
-- What should a report do with entries whose part across isn't in the list of columns? The ticket says that the columns are the listed ones, but leaving those entries out of the cells would break rule 9, and leaving them out of the rows would break rule 11. For now they go in the "others" column, even with no limit. They could instead get columns of their own after the listed ones, or the report could be refused.
+None.
 
 ## Rules that must always hold
 1. I never find an empty branch, whatever I did to the map.
@@ -37,3 +37,4 @@
 - A row has a cell in the "others" column for the parts that the whole report left out, however they rank in that row. An "others" row has cells like any other.
 - A part that's listed twice counts once toward a limit on the level across.
 - An empty list of columns is still a list, so all of the entries are in the "others" column.
+- Entries whose part across isn't listed go in the "others" column, even with no limit.
