@@ -34,14 +34,14 @@ test "entries come a branch at a time, in the order that the branches were added
   expect visited == grid.entries()
 }
 
-test "when a branch vanishes, its last sibling takes its place" {
+test "when a branch vanishes, its siblings keep their order" {
   var row = LevelMap<Int, Int>.new(["column"])
   for column in 1..=5 { row.put([column], 0) }
   row.remove([1])
   _ = row.cut([("column", 2)])
   row.put([4], 1)
-  expect row.children([]) == [(5, 1), (4, 1), (3, 1)]
-  expect row.entries().map(entry => entry.key) == [[5], [4], [3]]
+  expect row.children([]) == [(3, 1), (4, 1), (5, 1)]
+  expect row.entries().map(entry => entry.key) == [[3], [4], [5]]
 }
 
 data Found { store: Text }

@@ -24,6 +24,19 @@ pub fn monthly_sales() -> LevelMap<Text, Int> {
 
 pub fn no_monthly_sales() -> LevelMap<Text, Int> { LevelMap.new(["region", "store", "month"]) }
 
+pub fn store_sales() -> LevelMap<Text, Int> {
+  var sales = LevelMap<Text, Int>.new(["store", "month"])
+  sales.put(["leeds", "jan"], 5)
+  sales.put(["leeds", "feb"], 3)
+  sales.put(["leeds", "mar"], 9)
+  sales.put(["york", "jan"], 7)
+  sales.put(["hull", "jan"], 1)
+  sales.put(["hull", "feb"], 8)
+  sales.put(["bath", "feb"], 4)
+  sales.put(["bath", "mar"], 6)
+  sales
+}
+
 // The step for a sum.
 pub fn add(take sum: Int, _key: [Text], sold: Int) -> Int { sum + sold }
 

@@ -1,0 +1,48 @@
+import levelmap { LevelMap }
+import ./samples { add, lines, store_sales }
+
+fn parts_under(sales: LevelMap<Text, Int>, prefix: [Text]) -> List<Text> {
+  sales.children(prefix).map(child => child.0)
+}
+
+test "dropping the oldest month leaves the latest figure" {
+  var sales = store_sales()
+  sales.remove(["leeds", "jan"])
+  expect parts_under(sales, ["leeds"]) == ["feb", "mar"]
+  expect lines(sales.collapsed("month", (_, later) => later))
+    == ["leeds 9", "york 7", "hull 8", "bath 6"]
+  expect sales.slice([("store", "leeds")]).report([], 0, add, across: "month").columns
+    == [:part("feb"), :part("mar")]
+}
+
+test "a cut keeps the order on both sides, and what's grafted back goes last" {
+  var sales = store_sales()
+  january = sales.cut([("month", "jan")])
+  expect lines(january) == ["leeds 5", "york 7", "hull 1"]
+  expect lines(sales) == ["leeds/feb 3", "leeds/mar 9", "hull/feb 8", "bath/feb 4", "bath/mar 6"]
+
+  sales.graft([("month", "jan")], january)
+  expect parts_under(sales, []) == ["leeds", "hull", "bath", "york"]
+  expect parts_under(sales, ["leeds"]) == ["feb", "mar", "jan"]
+}
+
+test "a part that comes back or arrives by a move goes last, and a replaced one stays" {
+  var sales = store_sales()
+  sales.remove(["york", "jan"])
+  expect parts_under(sales, []) == ["leeds", "hull", "bath"]
+
+  sales.put(["york", "apr"], 2)
+  sales.put(["leeds", "jan"], 6)
+  expect parts_under(sales, []) == ["leeds", "hull", "bath", "york"]
+
+  sales.move([("store", "leeds")], [("store", "ely")])
+  expect parts_under(sales, []) == ["hull", "bath", "york", "ely"]
+  expect parts_under(sales, ["ely"]) == ["jan", "feb", "mar"]
+}
+
+test "a branch keeps its place when a move only changes what's under it" {
+  var sales = store_sales()
+  sales.move([("month", "jan")], [("month", "apr")])
+  expect parts_under(sales, []) == ["leeds", "york", "hull", "bath"]
+  expect parts_under(sales, ["leeds"]) == ["feb", "mar", "apr"]
+}
