@@ -5,10 +5,9 @@ import ./model { Model }
 
 pub type Subject = LevelMap<Int, Text>
 
-// With so few parts, steps often meet at the same key.
-pub const all_parts = [0, 1, 2]
 pub const max_levels = 4
 
+// With so few parts, steps often meet at the same key.
 pub type Part = Int where 0 <= it <= 2
 pub type Depth = Int where 0 <= it <= max_levels
 

@@ -1,5 +1,6 @@
 // A plain version of a LevelMap, written from the spec. It has no tree and no counts: it's a list
 // of rows, and each row names the level of each part. It calls nothing in the package.
+// The rows are in the order that the map has to list them, once they've been regrouped.
 
 pub data Row { parts: Map<Text, Int>, value: Text }
 pub data Model { levels: List<Text>, rows: List<Row> = [] }
@@ -13,15 +14,29 @@ pub fn Model.get(self, key: [Int]) -> Text? { @rows.first_where(row => @key_of(r
 pub fn Model.remove(edit self, key: [Int]) -> Text? { @rows.remove(try @keys().find(key)).value }
 
 pub fn Model.put(edit self, key: [Int], value: Str) -> Text? {
-  previous = @remove(key)
+  if @keys().find(key) is some(at) { return replace(edit @rows[at].value, value) }
   var parts = Map<Text, Int>()
   for at, level in @levels { parts[level] = key[at] }
   @rows.push(Row { parts, value })
-  previous
+  @regroup()
+  none
+}
+
+// Brings each branch's rows together, with siblings in the order of their first rows.
+pub fn Model.regroup(edit self) {
+  keys = @keys()
+  @rows = @rows.sorted_by(row => List.filled_by(@levels.size, at => {
+    keys.find_where(key => key[..=at] == @key_of(row)[..=at]) else panic("a row has its own key")
+  }))
 }
 
 pub fn Model.count(self, prefix: [Int]) -> Size {
   @keys().count(key => key[..prefix.size] == prefix)
+}
+
+// The parts that come next after a prefix, in the order of their first rows.
+pub fn Model.parts_under(self, prefix: [Int]) -> List<Int> {
+  Set.of(@keys().filter(key => key[..prefix.size] == prefix).map(key => key[prefix.size])).keys()
 }
 
 pub fn Model.cut(edit self, selection: [(Text, Int)]) -> Model {
@@ -59,13 +74,14 @@ pub fn Model.is_same_as(self, other: Model) -> Bool {
     and @rows.all(row => other.rows.has(row))
 }
 
-// Adds a slice's rows after the others, even if their keys are taken.
+// Adds a slice's rows after the others in their branches, even if their keys are taken.
 pub fn Model.append(edit self, selection: [(Text, Int)], take slice: Model) {
   for edit row in slice.rows {
     for (level, part) in selection { row.parts[level] = part }
   }
 
   @rows.append(slice.rows)
+  @regroup()
 }
 
 // The keys that more than one row has, in order.

@@ -79,7 +79,6 @@ test "a report agrees with a search for each row and cell" (
   }
 }
 
-// A removal can change the order of the entries that are left.
 fn map_of(depth: Depth, added: [Parts], removed: [Parts]) -> Subject {
   var map = Subject.new(names[..depth])
   for number, parts in added { map.put(parts[..depth].map(Int), "{number}") }

@@ -1,9 +1,10 @@
 // Takes generated steps in a LevelMap and in the model, and compares the two after each. Every
 // value is a different text, so one that's lost, doubled or combined the wrong way round shows.
+// They have to agree on the order of the entries too.
 import levelmap { Collisions, Entry }
 import ./drawn {
-  Choices, Depth, Part, Parts, Slice, Subject, all_parts, free_in, key_for, max_levels,
-  selection_for, shuffled, slices_for,
+  Choices, Depth, Part, Parts, Slice, Subject, free_in, key_for, max_levels, selection_for,
+  shuffled, slices_for,
 }
 import ./failures { Stopped, fail_in_graft, fail_in_walks }
 import ./mistakes { Mistake, make_mistake }
@@ -42,6 +43,7 @@ test "a LevelMap agrees with a list of rows" (depth: Depth, start: List<Parts>, 
     before = copy map
     model_before = copy model
     take_step(edit map, edit model, step, "step {number}")
+    model.regroup()
     expect_same(map, model)
     expect (map == before) == model.is_same_as(model_before)
   }
@@ -96,6 +98,8 @@ fn take_step(edit map: Subject, edit model: Model, step: Step, fresh: Str) {
       selection = selection_for(model, choices)
       slice = map.cut(selection)
       map.graft(selection, slice)
+      model_slice = model.cut(selection)
+      model.append(selection, model_slice)
     }
     :graft(choices, plan) => {
       selection = selection_for(model, choices)
@@ -114,9 +118,14 @@ fn take_step(edit map: Subject, edit model: Model, step: Step, fresh: Str) {
     :move(choices, parts) => {
       source = selection_for(model, choices)
       target = List.filled_by(source.size, at => (source[at].0, Int(parts[at])))
-      var moved = copy model
-      slice = moved.cut(source)
-      moved.append(target, slice)
+
+      // The rows arrive before they leave, so a branch that they stay under never vanishes.
+      var moved = copy model, rest = copy model
+      if source != target {
+        moved.append(target, rest.cut(source))
+        _ = moved.cut(source)
+      }
+
       expect_unless_collides(edit model, moved, () => map.move(source, target))
     }
     :add_level(at) => {
@@ -141,11 +150,6 @@ fn take_step(edit map: Subject, edit model: Model, step: Step, fresh: Str) {
     }
     :collapse(at) => {
       level = model.levels.get(at) else return
-
-      // Values are combined in the order that the map lists them, which the model doesn't track.
-      order = map.entries().map(entry => entry.key)
-      model.rows =
-        model.rows.sorted_by(row => order.find(model.key_of(row)) else panic("a row is missing"))
       map = map.collapsed(level, (a, b) => "{a}+{b}")
       model.forget_level(level)
       model.join_collisions()
@@ -213,8 +217,8 @@ fn expect_lined_up(deep: Subject, model: Model, shallow: Subject, model_shallow:
 
 fn expect_same(map: Subject, model: Model) {
   expect map.levels == model.levels and map.size() == model.rows.size
-  expect map.entries().map(entry => (entry.key, entry.value)).sorted()
-    == model.rows.map(row => (model.key_of(row), row.value)).sorted()
+  expect map.entries().map(entry => (entry.key, entry.value))
+    == model.rows.map(row => (model.key_of(row), row.value))
   expect map.is_empty() == model.rows.is_empty()
 
   var visited = List<Entry<Int, Text>>()
@@ -232,8 +236,7 @@ fn expect_same_branch(map: Subject, model: Model, prefix: List<Int>) {
     return
   }
 
-  children =
-    all_parts.map(part => (part, model.count(prefix + [part]))).filter(((_, count)) => count > 0)
-  expect map.children(prefix).sorted() == children
+  children = model.parts_under(prefix).map(part => (part, model.count(prefix + [part])))
+  expect map.children(prefix) == children
   for (part, _) in children { expect_same_branch(map, model, prefix + [part]) }
 }
