@@ -1,0 +1,107 @@
+// A hash map whose keys stay in the order that they were added, whichever are removed. A removal
+// takes constant time on average.
+import ./order { Order }
+
+// `unordered` is for claims to read. Its own order changes with each removal, so code uses `walk`.
+pub type OrderedMap<K: Key + Copy + Owned, V: Copy + Owned> {
+  pub readonly unordered: Map<K, V>,
+  order: Order,
+}
+  claim @order.filled() <= @unordered.size
+
+OrderedMap is Equal
+
+pub fn OrderedMap.new() -> OrderedMap<K, V> { OrderedMap { unordered: Map(), order: Order.new() } }
+
+// Whether the map has both keys, and a walk comes to `a` first.
+pub spec fn OrderedMap.comes_before(self, a: K, b: K) -> Bool {
+  @slot(a) is some(first) and @slot(b) is some(second) and first < second
+}
+
+spec fn OrderedMap.slot(self, key: K) -> Int? { @order.slot(try @unordered.position(key)) }
+
+pub fn OrderedMap.has(self, key: K) -> Bool { @unordered.has(key) }
+
+pub fn OrderedMap.get(self, key: K) -> edit V? { @unordered.get(key) }
+
+pub fn OrderedMap.get_or_insert(edit self, key: K, take value: V) -> edit V {
+  @unordered.get_or_insert(key, value)
+}
+
+pub fn OrderedMap.put(edit self, take key: K, take value: V) { _ = @unordered.put(key, value) }
+
+pub fn OrderedMap.remove(edit self, key: K) {
+  claim every a: K {
+    every b: K {
+      @comes_before(a, b) == (a != key and b != key and (old self).comes_before(a, b))
+    }
+  }
+
+  at = @unordered.position(key) else return
+  @order.swap_remove(at, @unordered.size)
+  _ = @unordered.swap_remove(key)
+  if @order.is_mostly_gaps() { @order.close_gaps() }
+}
+
+// Moves the keys and values out, in order.
+pub fn OrderedMap.into_list(take self) -> List<(K, V)> {
+  claim is_permutation(result, (old self).unordered.into_list())
+
+  var order = take @order, left = @unordered.into_list()
+  if order.filled() == 0 { return left }
+
+  spec all = left
+  var pairs = List<(K, V)>()
+  pairs.reserve(left.size)
+  while not left.is_empty() {
+    invariant order.filled() <= left.size and is_permutation(pairs + left, all)
+
+    (at, _) = order.first_from(order.start())
+    order.swap_remove(at, left.size)
+    pairs.push(left.swap_remove(at))
+  }
+
+  pairs
+}
+
+// Visits each key and value, in order.
+pub fn OrderedMap.walk(self) -> Walk<K, V> {
+  claim identical(result.map, self)
+  claim every key: K { result.has(key) == @has(key) }
+
+  Walk { map: self, next_slot: @order.start() }
+}
+
+pub type Walk<K: Key + Copy + Owned, V: Copy + Owned> {
+  pub readonly map: read OrderedMap<K, V>,
+  next_slot: Size,
+}
+
+// Whether a key is still to come.
+pub spec fn Walk.has(self, key: K) -> Bool { @map.slot(key) is some(slot) and slot >= @next_slot }
+
+// The entries that are still to come, in no particular order.
+pub spec fn Walk.left(self) -> [MapEntry<K, V>] {
+  @map.unordered.entry_list().filter(entry => @has(entry.key))
+}
+
+pub Walk<K, V> is Iterator {
+  fn next(edit self) -> (read K, read V)? {
+    spec before = old self
+
+    claim identical(@map, before.map)
+    claim if result is some((key, value)) {
+      before.has(key) and identical(@map.unordered.get(key), some(value)) and every other: K {
+        @has(other) == (before.has(other) and other != key)
+          and @has(other) == @map.comes_before(key, other)
+      }
+    } else {
+      every key: K { not before.has(key) and not @has(key) }
+    }
+
+    (at, slot) = @map.order.first_from(@next_slot)
+    if at >= @map.unordered.size { return none }
+    @next_slot = slot + 1
+    (@map.unordered.key_at(at), @map.unordered.value_at(at))
+  }
+}
