@@ -15,8 +15,10 @@ None.
 9. Whatever the order and limits, a report's grand total counts the whole map, and a row's count is the sum of those directly beneath it, if any, and of its cells', if any.
 10. Unless a limit drops it, each part that I list is a column, once, in my order, whether or not it has entries.
 11. Listing the columns changes no row's parts, count, summary or place.
+12. Taking entries out never changes the order of those that are left.
 
 ## Other rules
+- A branch keeps its place if a move only changes what's under it. Moving jan to apr leaves a store where it was, even if jan was its only month.
 - The levels of one map share one key type. A variant serves for a mix.
 - Removing a level and collapsing one are two calls. Removing is refused, like a graft, if entries would collide.
 - Lining up keeps every entry of the deeper map, with a partner or without. A second call finds the shallow entries that nothing matched.

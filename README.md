@@ -75,7 +75,7 @@ A *selection*, such as `[("product", "tea")]`, fixes the part at any of the leve
 
 A call that's refused changes nothing. It fails with `WrongKeySize`, with a `LevelError` for a name that's `:unknown`, `:repeated` or `:missing`, or with `Collisions { keys }`. That one's message shows keys, so catch it if yours mustn't reach a log. Your own functions may fail too, and their failures pass through.
 
-Entries come a branch at a time. Branches are in the order that they were added, except that when one vanishes, its last sibling takes its place. `collapsed` combines in that order, and `==` ignores it.
+Entries come a branch at a time. Siblings stay in the order that they were added, whichever of them vanish. A part that's new goes last, even if it was there once before, or arrives by a graft or a move. Listing, visiting, copies, slices, `collapsed`, totals and reports all follow that order, and `==` ignores it.
 
 ## Totals and reports
 A *summary* begins as `start`, and `step(so_far, key, value)` returns it with one more entry added. It may have any type, such as a sum or a list. Each summary is made from the entries that it covers, with their whole keys, in the order of `entries`. A step may see an entry more than once.
@@ -97,7 +97,7 @@ A `Row { parts, count, summary, cells }` says how many entries it covers, and th
 Names are checked before your functions run. One that the map lacks is `:unknown`, a level that's kept, shown or limited twice is `:repeated`, and one that's limited but not shown is `:missing`.
 
 ## Costs
-- A call on one key takes a hash lookup for each level.
+- A call on one key takes a hash lookup for each level. On average that's so for `remove` too, however many siblings there are.
 - Cutting at the outermost levels moves whole branches without visiting them. So does grafting there, where there's no branch yet, if the slice's levels are in the map's order. `slice` and `move` copy the entries that they select, and changing the levels copies every entry.
 - `graft_with` copies each existing value that it combines, so that a failure can leave the map as it was. To grow one large value a little at a time, use `update`.
 - `totals` and `report` copy each entry once, and `start` for each summary. `totals` steps through each entry once. `report` does so once for each row and cell that covers it, and once more at each level where it's put in order. A cell that's left out costs nothing.

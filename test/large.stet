@@ -67,6 +67,44 @@ fn main() {
   })
 
   time_wide_reports()
+  time_removals()
+}
+
+data TooSlow { took: Duration }
+data Found { day: Int }
+
+// Removing stays quick however many siblings there are.
+fn time_removals() {
+  count = 200_000
+  var days = LevelMap<Int, Int>.new(["day"])
+  start = Clock.monotonic()
+  time("drop the oldest day and add a new one", () => {
+    for day in 0..count { days.put([day], 0) }
+    for day in 0..count {
+      days.remove([day])
+      days.put([day + count], 0)
+    }
+
+    days.entries().map(entry => entry.key[0]) == List.filled_by(count, n => count + n)
+  })
+
+  took = Clock.monotonic() - start
+  if took >= 1s { fail TooSlow { took } }
+
+  time("cut every other day", () => {
+    for day in count..2 * count by 2 { _ = days.cut([("day", day)]) }
+    days.children([]).map(child => child.0) == List.filled_by(count / 2, n => count + 2 * n + 1)
+  })
+
+  time("find the oldest day and move it", () => {
+    for _ in 0..count {
+      days.each((key, _) => fail Found { day: key[0] }) catch Found { day } {
+        days.move([("day", day)], [("day", day + count)]) catch Collisions { .. } { return false }
+      }
+    }
+
+    days.children([]).map(child => child.0) == List.filled_by(count / 2, n => 3 * count + 2 * n + 1)
+  })
 }
 
 // A million entries make 100,000 rows and as many columns, so nearly every cell is left out.

@@ -1,4 +1,4 @@
-import levelmap { LevelMap }
+import levelmap { Collisions, LevelMap }
 import ./samples { add, lines, store_sales }
 
 fn parts_under(sales: LevelMap<Text, Int>, prefix: [Text]) -> List<Text> {
@@ -45,4 +45,20 @@ test "a branch keeps its place when a move only changes what's under it" {
   sales.move([("month", "jan")], [("month", "apr")])
   expect parts_under(sales, []) == ["leeds", "york", "hull", "bath"]
   expect parts_under(sales, ["leeds"]) == ["feb", "mar", "apr"]
+}
+
+test "a graft meets its slice's entries in their order" {
+  var sales = store_sales(), more = store_sales()
+  more.remove(["leeds", "jan"])
+  more.remove(["york", "jan"])
+  keys = more.entries().map(entry => entry.key)
+  expect sales.graft([], more) fails Collisions { keys: keys }
+
+  var met = List<Int>()
+  sales.graft_with([], more, (_, incoming) => {
+    met.push(incoming)
+    incoming
+  })
+
+  expect met == [3, 9, 1, 8, 4, 6]
 }

@@ -30,12 +30,16 @@ pub proof fn agreeing_trees_are_equal<K: Key + Copy + Owned, V: Copy + Owned + E
   claim a == b
 
   prove a.at([]) == b.at([])
-  prove every part, _ in a.children { b.children.has(part) } by { shares_branch(a, b, depth, part) }
+  prove every part, _ in a.children.unordered { b.children.has(part) } by {
+    shares_branch(a, b, depth, part)
+  }
 
-  prove every part, _ in b.children { a.children.has(part) } by { shares_branch(b, a, depth, part) }
+  prove every part, _ in b.children.unordered { a.children.has(part) } by {
+    shares_branch(b, a, depth, part)
+  }
 
-  prove every part, child in a.children { child == b.children[part] } by {
-    twin = b.children[part]
+  prove every part, child in a.children.unordered { child == b.children.unordered[part] } by {
+    twin = b.children.unordered[part]
     prove every key: List<K> { child.at(key) == twin.at(key) } by {
       prove if key.size < depth { a.at([part] + key) == b.at([part] + key) }
     }
@@ -45,8 +49,8 @@ pub proof fn agreeing_trees_are_equal<K: Key + Copy + Owned, V: Copy + Owned + E
 
   prove a.children == b.children
 
-  count_no_more(a.children.entry_list(), b.children.entry_list())
-  count_no_more(b.children.entry_list(), a.children.entry_list())
+  count_no_more(a.children.unordered.entry_list(), b.children.unordered.entry_list())
+  count_no_more(b.children.unordered.entry_list(), a.children.unordered.entry_list())
 }
 
 // If each of some branches has a twin among others, they don't count more entries than those do.
@@ -84,7 +88,7 @@ proof fn shares_branch<K: Key + Copy + Owned, V: Copy + Owned + Equal>(
   require every key: List<K> { (a.at(key) is none) == (b.at(key) is none) }
   claim b.children.has(part)
 
-  child = a.children[part]
+  child = a.children.unordered[part]
   has_an_entry(child, depth - 1)
   prove every key: List<K> {
     if child.at(key) is not none { b.children.has(part) }
@@ -99,7 +103,7 @@ proof fn has_an_entry<K: Key + Copy + Owned, V: Copy + Owned>(tree: Tree<K, V>, 
   claim any key: List<K> { tree.at(key) is not none }
 
   if tree.value is none {
-    first = tree.children.entry_list()[0]
+    first = tree.children.unordered.entry_list()[0]
     has_an_entry(first.value, depth - 1)
     prove every key: List<K> {
       if first.value.at(key) is not none {

@@ -7,7 +7,7 @@ pub data Entry<K, V> { key: List<K>, value: V }
 // Visits the entries in the order that `entries` lists them, with `path` in front of each key.
 pub fn Tree.each<K, V, E>(self, edit path: List<K>, visit: fn([K], V) fails E) fails E {
   if @value is some(value) { visit(path, value) }
-  for part, child in @children {
+  for (part, child) in @children.walk() {
     path.push(part)
     child.each(edit path, visit)
     _ = path.pop()
@@ -38,8 +38,8 @@ pub fn Tree.filter_map<K, V, U: Copy + Owned, E>(
   }
 
   var converted = Tree<K, U>.of(if @value is some(value) { convert(path, value) } else { none })
-  for part, child in @children {
-    invariant every done, _ in converted.children { not _rest.has(done) }
+  for (part, child) in @children.walk() {
+    invariant every done, _ in converted.children.unordered { not _rest.has(done) }
     invariant every depth: Size {
       if @has_depth(depth) { converted.has_depth(depth) }
     }
@@ -103,11 +103,10 @@ fn Tree.list_entries(self, edit path: List<K>, edit entries: List<Entry<K, V>>) 
   }
 
   if @value is some(value) { entries.push(Entry { key: path, value }) }
-  for part, child in @children {
+  for (part, child) in @children.walk() {
     invariant path == old path
     invariant entries.size >= old entries.size
-    invariant entries.size + _rest.entry_list().sum(rest => rest.value.count)
-      == old entries.size + @count
+    invariant entries.size + _rest.left().sum(rest => rest.value.count) == old entries.size + @count
     invariant identical(entries[..old entries.size], old entries)
     invariant every i in old entries.size..entries.size { @holds_below(path, entries[i]) }
     invariant every key: List<K> {
@@ -144,7 +143,7 @@ pub fn Tree.pick_from_keys(self, edit path: List<K>, positions: [Size], edit pic
   }
 
   if @value is not none { picked.add(pick(path, positions)) }
-  for part, child in @children {
+  for (part, child) in @children.walk() {
     invariant path == old path
     invariant every parts: List<K> {
       picked.has(parts)

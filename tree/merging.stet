@@ -29,7 +29,10 @@ pub fn Tree.placed_at(take self, pattern: [K?]) -> Tree<K, V> {
   spec all = children
   for done, (part, child) in take children {
     invariant placed.has_depth(pattern.size)
-    invariant every attached, _ in placed.children { all[..done].any(pair => pair.0 == attached) }
+    invariant every attached, _ in placed.children.unordered {
+      all[..done].any(pair => pair.0 == attached)
+    }
+
     invariant every key: List<K> {
       is_placed = matches(key, pattern) and all[..done].any(pair => pair.0 == key[0])
       identical(placed.at(key), if is_placed { slice.at(free_items(key, pattern)) } else { none })
@@ -50,8 +53,8 @@ pub fn Tree.overlap(self, other: Tree<K, V>) -> Tree<K, ()> {
 
   is_in_both = @value is not none and other.value is not none
   var overlap = Tree<K, ()>.of(if is_in_both { some(()) } else { none })
-  for part, child in @children {
-    invariant every done, _ in overlap.children { not _rest.has(done) }
+  for (part, child) in @children.walk() {
+    invariant every done, _ in overlap.children.unordered { not _rest.has(done) }
     invariant every key: List<K> {
       is_done = key.is_empty() or not _rest.has(key[0])
       (overlap.at(key) is not none)

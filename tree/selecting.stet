@@ -18,9 +18,9 @@ pub fn Tree.slice(self, pattern: [K?]) -> Tree<K, V> {
   }
 
   var slice = Tree<K, V>.new()
-  for part, child in @children {
+  for (part, child) in @children.walk() {
     invariant slice.has_depth(free_count(pattern))
-    invariant every done, _ in slice.children { not _rest.has(done) }
+    invariant every done, _ in slice.children.unordered { not _rest.has(done) }
     invariant every key: List<K> {
       if matches(key, pattern) {
         identical(
@@ -53,11 +53,11 @@ pub fn Tree.cut(edit self, pattern: [K?]) -> Tree<K, V> {
   if pattern[0] is some(part) { return @cut_under(part, pattern[1..]) }
 
   var slice = Tree<K, V>.new()
-  parts = @children.keys()
+  parts = @children.walk().map(((part, _)) => copy part)
   for done, part in parts {
     invariant @has_depth(pattern.size) and slice.has_depth(free_count(pattern))
     invariant @count + slice.count == old @count
-    invariant every attached, _ in slice.children { parts[..done].has(attached) }
+    invariant every attached, _ in slice.children.unordered { parts[..done].has(attached) }
     invariant every key: List<K> {
       is_moved = matches(key, pattern) and parts[..done].has(key[0])
       identical(@at(key), if is_moved { none } else { (old self).at(key) })
@@ -103,7 +103,7 @@ fn Tree.cut_under(edit self, part: K, pattern: [K?]) -> Tree<K, V> {
 
   edit child = @children.get(part) else return Tree.new()
   slice = child.cut(pattern)
-  if child.count == 0 { @children.swap_remove(part) }
+  if child.count == 0 { @children.remove(part) }
   @count -= slice.count
   slice
 }

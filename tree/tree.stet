@@ -4,26 +4,27 @@
 part comparing, listing, merging, selecting
 
 import ../levels { pick }
+import ../ordered/ordered_map { OrderedMap }
 
 // A branch and all that's below it. `value` is the entry whose key ends here.
 pub type Tree<K: Key + Copy + Owned, V: Copy + Owned> {
   value: V?,
-  children: Map<K, Tree<K, V>>,
+  children: OrderedMap<K, Tree<K, V>>,
   pub readonly count: Size,
 }
   // No branch is empty, apart from the top of an empty tree.
-  claim every _, child in @children { child.count > 0 }
+  claim every _, child in @children.unordered { child.count > 0 }
   // Each count is the number of entries here and below.
   claim @count
-    == (if @value is none { 0 } else { 1 }) + @children.values().sum(child => child.count)
+    == (if @value is none { 0 } else { 1 }) + @children.unordered.values().sum(child => child.count)
 
 Tree is Equal
 
-pub fn Tree.new() -> Tree<K, V> { Tree { value: none, children: Map(), count: 0 } }
+pub fn Tree.new() -> Tree<K, V> { Tree { value: none, children: OrderedMap.new(), count: 0 } }
 
 // A tree with no branches.
 fn Tree.of(take value: V?) -> Tree<K, V> {
-  Tree { count: if value is none { 0 } else { 1 }, value, children: Map() }
+  Tree { count: if value is none { 0 } else { 1 }, value, children: OrderedMap.new() }
 }
 
 // The value at a key. The claims below describe each change in terms of this.
@@ -42,7 +43,7 @@ pub spec fn Tree.has_depth(self, depth: Int) -> Bool {
   }
 
   (@value is none or depth == 0)
-    and every _, child in @children { depth > 0 and child.has_depth(depth - 1) }
+    and every _, child in @children.unordered { depth > 0 and child.has_depth(depth - 1) }
 }
 
 pub fn Tree.get(self, key: [K]) -> read V? {
@@ -92,7 +93,7 @@ pub fn Tree.remove(edit self, key: [K]) -> ignorable V? {
   } else {
     edit child = try @children.get(key[0])
     below = child.remove(key[1..])
-    if child.count == 0 { @children.swap_remove(key[0]) }
+    if child.count == 0 { @children.remove(key[0]) }
     below
   }
 
@@ -178,5 +179,5 @@ pub fn Tree.child_counts(self) -> List<(K, Size)> {
     result.count(child => child.0 == part) == if @count_at([part]) > 0 { 1 } else { 0 }
   }
 
-  @children.map((part, child) => (part, child.count))
+  @children.walk().map(((part, child)) => (copy part, child.count))
 }
