@@ -1,5 +1,6 @@
 // Checks the program's peak memory after each of some large jobs.
 import levelmap { LevelMap }
+import random
 import unix { Process }
 
 type Sales = LevelMap<Int, Int>
@@ -7,27 +8,88 @@ type Sales = LevelMap<Int, Int>
 data WrongAnswer { job: Text }
 data TooMuchMemory { job: Text, megabytes: Int }
 
-const most_products = 100_000
+const most_parts = 100_000
 
 fn main() {
   measure("graft slices of a store that was large", 100, () => {
     var sales = one_large_store()
-    for product in 10..most_products { sales.remove([0, product]) }
+    for product in 10..most_parts { sales.remove([0, product]) }
     for store in 1..=1000 { sales.graft([("store", store)], sales.slice([("store", 0)])) }
     sales.size() == 10_010
   })
 
   measure("graft slices of a store whose products were cut", 100, () => {
     var sales = one_large_store()
-    for product in 10..most_products { _ = sales.cut([("product", product)]) }
+    for product in 10..most_parts { _ = sales.cut([("product", product)]) }
     for store in 1..=1000 { sales.graft([("store", store)], sales.slice([("store", 0)])) }
     sales.size() == 10_010
   })
+
+  for level in ["store", "product"] {
+    for way in Shrinking.all { measure_copies(level, way) }
+  }
+}
+
+type Shrinking = oldest_first | newest_first | at_random | two_out_one_in | by_cuts | by_moves
+
+// However a level came down to ten parts, every kind of copy is as small as ten entries.
+fn measure_copies(level: Str, way: Shrinking) {
+  measure("copy a map whose {level} level shrank {way}", 100, () => {
+    sales = shrunk(level, way)
+    var copies = List<Sales>()
+    for _ in 0..200 {
+      var grafted = Sales.new(sales.levels), whole = copy sales
+      grafted.graft([], sales)
+      copies.push(grafted)
+      copies.push(sales)
+      copies.push(sales.slice([]))
+      copies.push(sales.slice([(other_than(level), 0)]))
+      copies.push(whole.cut([(other_than(level), 0)]))
+      copies.push(sales.map((_, sold) => sold))
+    }
+
+    copies.all(copied => copied.size() == 10)
+  })
+}
+
+fn shrunk(level: Str, way: Shrinking) -> Sales {
+  var sales = Sales.new(["store", "product"]), rng = random.new(1)
+  var parts = List.filled_by(most_parts, n => Int(n))
+  for part in parts { sales.put(key_with(level, part), 1) }
+  if way is :newest_first { parts.reverse() }
+  if way is :at_random { rng.shuffle(edit parts) }
+
+  other = other_than(level)
+  for part in parts[10..] {
+    match way {
+      :oldest_first | :newest_first | :at_random => sales.remove(key_with(level, part))
+      :two_out_one_in => {
+        sales.put(key_with(level, -part), 1)
+        sales.remove(key_with(level, part))
+        sales.remove(key_with(level, -part))
+      }
+      :by_cuts => _ = sales.cut([(level, part)])
+      :by_moves => {
+        sales.move([(level, part), (other, 0)], [(level, part), (other, 1)])
+        _ = sales.cut([(level, part), (other, 1)])
+      }
+    }
+  }
+
+  sales
+}
+
+fn key_with(level: Str, part: Int) -> [Int; 2] {
+  if level == "store" { [part, 0] } else { [0, part] }
+}
+
+fn other_than(level: Str) -> Text {
+  if level == "store" { "product" } else { "store" }
 }
 
 fn one_large_store() -> Sales {
   var sales = Sales.new(["store", "product"])
-  for product in 0..most_products { sales.put([0, product], 1) }
+  for product in 0..most_parts { sales.put([0, product], 1) }
   sales
 }
 
