@@ -101,7 +101,7 @@ Names are checked before your functions run. One that the map lacks is `:unknown
 - Cutting at the outermost levels moves whole branches without visiting them. So does grafting there, where there's no branch yet, if the slice's levels are in the map's order. `slice` and `move` copy the entries that they select, and changing the levels copies every entry.
 - `graft_with` copies each existing value that it combines, so that a failure can leave the map as it was. To grow one large value a little at a time, use `update`.
 - `totals` and `report` copy each entry once, and `start` for each summary. `totals` steps through each entry once. `report` does so once for each row and cell that covers it, and once more at each level where it's put in order. A cell that's left out costs nothing.
-- Like a Map, a branch keeps the room that it once needed until it vanishes, and so does a copy or a slice of it. `filter` makes a map without that room.
+- A branch gives back room as it shrinks, so a slice or a copy takes room and time in line with what it holds now.
 - Checking level names takes time in the square of their number, which shows at thousands of levels.
 
 On 100 × 100 × 100 entries, no call took more than about a second, and nor did a report of a million entries with 100,000 rows and 100,000 columns, listed or not (test/large.stet).
@@ -156,4 +156,4 @@ Of totals and reports, whatever the order, limits and list of columns:
 - Which name a `LevelError` holds and why, the numbers in a `WrongKeySize`, and the failures' messages.
 - That a call stops at your function's first failure and passes it on, and that a failed `update` keeps what it did to an existing value.
 
-tests/ has examples, and compares generated runs of calls with a plain list of rows. Those runs include bad level names, keys of the wrong size and functions that fail. Totals and reports are compared with plain versions too, under generated orders, limits and lists of columns. test/installed.sh runs the example above in a program that has added the package. Speed is only measured, by test/large.stet.
+tests/ has examples, and compares generated runs of calls with a plain list of rows. Those runs include bad level names, keys of the wrong size and functions that fail. Totals and reports are compared with plain versions too, under generated orders, limits and lists of columns. test/installed.sh runs the example above in a program that has added the package. Speed and memory are only measured, by test/large.stet and test/memory.stet.

@@ -1,5 +1,5 @@
 // A hash map whose keys stay in the order that they were added, whichever are removed. A removal
-// takes constant time on average.
+// takes constant time on average, and the map's room stays in line with what it holds.
 import ./order { Order }
 
 // `unordered` is for claims to read. Its own order changes with each removal, so code uses `walk`.
@@ -40,7 +40,12 @@ pub fn OrderedMap.remove(edit self, key: K) {
   at = @unordered.position(key) else return
   @order.swap_remove(at, @unordered.size)
   _ = @unordered.swap_remove(key)
-  if @order.is_mostly_gaps() { @order.close_gaps() }
+
+  // A copy of a Map gets a table as large as the original's, so the original has to shrink.
+  if @order.is_mostly_gaps() {
+    @order.close_gaps()
+    @unordered.shrink_to_fit()
+  }
 }
 
 // Moves the keys and values out, in order.
