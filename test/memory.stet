@@ -1,5 +1,5 @@
 // Checks the program's peak memory after each of some large jobs.
-import levelmap { LevelMap }
+import levelmap { Heading, LevelMap, Sibling }
 import random
 import unix { Process }
 
@@ -28,6 +28,8 @@ fn main() {
   for level in ["store", "product"] {
     for way in Shrinking.all { measure_copies(level, way) }
   }
+
+  measure_top_stores()
 }
 
 type Shrinking = oldest_first | newest_first | at_random | two_out_one_in | by_cuts | by_moves
@@ -91,6 +93,46 @@ fn one_large_store() -> Sales {
   var sales = Sales.new(["store", "product"])
   for product in 0..most_parts { sales.put([0, product], 1) }
   sales
+}
+
+// A summary that takes 8 KB: how many times each value from 0 to 999 came.
+type Counts = List<Int>
+
+fn no_counts() -> Counts { List.filled(1000, 0) }
+
+fn count_value(take counts: Counts, _key: [Int], value: Int) -> Counts {
+  counts[value] += 1
+  counts
+}
+
+fn most_999s(_level: Str, a: Sibling<Int, Counts>, b: Sibling<Int, Counts>) -> Bool {
+  a.summary[999] > b.summary[999]
+}
+
+fn headings_of(parts: [Int]) -> List<Heading<Int>> {
+  parts.map(part => Heading<Int>.part(part)) + [:others]
+}
+
+fn measure_top_stores() {
+  var sales = Sales.new(["store"])
+  for store in 0..300_000 { sales.put([store], store % 1000) }
+  limits: List<(Text, Size)> = [("store", 5)]
+
+  measure("the first five stores", 200, () => {
+    rows = sales.report(["store"], no_counts(), count_value, limits: limits).rows
+    rows.flat_map(row => row.parts) == headings_of([0, 1, 2, 3, 4])
+      and rows.map(row => Int(row.count)) == [300_000, 1, 1, 1, 1, 1, 299_995]
+  })
+
+  measure("the best five stores", 200, () => {
+    rows = sales.report(["store"], no_counts(), count_value, limits: limits, order: most_999s).rows
+    rows.flat_map(row => row.parts) == headings_of([999, 1999, 2999, 3999, 4999])
+  })
+
+  measure("the first five stores across", 200, () => {
+    report = sales.report([], no_counts(), count_value, across: "store", limits: limits)
+    report.columns == headings_of([0, 1, 2, 3, 4])
+  })
 }
 
 // The peak never falls, so the jobs with lower limits have to come first.
