@@ -30,6 +30,9 @@ fn main() {
   }
 
   measure_top_stores()
+  for placing in Placing.all {
+    for ranking in Ranking.all { measure_limits(placing, ranking) }
+  }
 }
 
 type Shrinking = oldest_first | newest_first | at_random | two_out_one_in | by_cuts | by_moves
@@ -132,6 +135,42 @@ fn measure_top_stores() {
   measure("the first five stores across", 200, () => {
     report = sales.report([], no_counts(), count_value, across: "store", limits: limits)
     report.columns == headings_of([0, 1, 2, 3, 4])
+  })
+}
+
+type Placing = outer_rows | inner_rows | columns | listed_columns
+type Ranking = tied | earliest_wins | latest_wins
+
+// Wherever a limit is, and whichever siblings it keeps, those that it leaves out aren't held.
+fn measure_limits(placing: Placing, ranking: Ranking) {
+  var sales = Sales.new(["region", "store"])
+  stores = List.filled_by(40_000, n => Int(n))
+  for store in stores { sales.put([0, store], store % 1000) }
+
+  down: List<Text> = match placing {
+    :outer_rows => ["store", "region"]
+    :inner_rows => ["region", "store"]
+    :columns | :listed_columns => ["region"]
+  }
+
+  measure("limit the {placing}, where the order is {ranking}", 200, () => {
+    [0, 1, 500].all(limit => {
+      report = sales.report(
+        down,
+        no_counts(),
+        count_value,
+        across: if placing is :columns | :listed_columns { "store" } else { none },
+        limits: [("store", limit)],
+        order: (_, a, b) => match ranking {
+          :tied => false
+          :earliest_wins => a.part < b.part
+          :latest_wins => a.part > b.part
+        },
+        columns: if placing is :listed_columns { stores } else { none },
+      )
+      others = report.rows[0].cells.last()?.count else report.rows.last()?.count
+      others == stores.size - limit
+    })
   })
 }
 

@@ -79,6 +79,35 @@ test "a report agrees with a search for each row and cell" (
   }
 }
 
+// The plans above have three parts at a level, which is too few for a limit to drop many.
+type Score = Int where 0 <= it <= 4
+type WideLimit = Int where 0 <= it <= 12
+
+test "a limit keeps the first of many siblings, as sorting them all would" (
+  scores: [Score; 60],
+  size: u8,
+  limit: WideLimit,
+) {
+  var map = Subject.new(["a"])
+  parts = List.filled_by(Int(size) % (scores.size + 1), part => Int(part))
+  for part in parts { map.put([part], "{scores[part]}") }
+
+  is_across = each(false, true)
+  report = map.report(
+    if is_across { [] } else { ["a"] },
+    "",
+    (text, _, score) => text + score,
+    across: if is_across { "a" } else { none },
+    limits: [("a", limit)],
+    order: (_, a, b) => a.summary > b.summary,
+  )
+
+  best = parts.sorted_by(part => -scores[part])
+  var expected = best.first_items(limit).map(part => Heading<Int>.part(part))
+  if parts.size > limit { expected.push(:others) }
+  expect report.columns + report.rows.flat_map(row => row.parts) == expected
+}
+
 fn map_of(depth: Depth, added: [Parts], removed: [Parts]) -> Subject {
   var map = Subject.new(names[..depth])
   for number, parts in added { map.put(parts[..depth].map(Int), "{number}") }
