@@ -35,7 +35,7 @@ None.
 - If the function that's passed to `update` fails, a new entry isn't added, but what it did to an existing value stays.
 - If the names given to `totals` or `report` have several mistakes, an unknown name is reported before a repeated one, and that before a missing one. So a limit on a name that the map lacks is `:unknown`.
 - A level that `totals` is told to keep twice is `:repeated`.
-- A report summarizes every sibling before it applies a limit, unless they're columns and there's a list. So a step can fail on a summary that the report wouldn't have shown.
+- A report summarizes every sibling, even one that a limit drops, unless they're columns and there's a list. So a step can fail on a summary that the report wouldn't have shown.
 - A row has a cell in the "others" column for the parts that the whole report left out, however they rank in that row. An "others" row has cells like any other.
 - A part that's listed twice counts once toward a limit on the level across.
 - An empty list of columns is still a list, so all of the entries are in the "others" column.

@@ -101,6 +101,7 @@ Names are checked before your functions run. One that the map lacks is `:unknown
 - Cutting at the outermost levels moves whole branches without visiting them. So does grafting there, where there's no branch yet, if the slice's levels are in the map's order. `slice` and `move` copy the entries that they select, and changing the levels copies every entry.
 - `graft_with` copies each existing value that it combines, so that a failure can leave the map as it was. To grow one large value a little at a time, use `update`.
 - `totals` and `report` copy each entry once, and `start` for each summary. `totals` steps through each entry once. `report` does so once for each row and cell that covers it, and once more at each level where it's put in order. A cell that's left out costs nothing.
+- The number of summaries that a report holds at once goes by what it shows. While it chooses among siblings, it holds about twice as many as their limit, however many it leaves out.
 - A branch gives back room as it shrinks, so a slice or a copy takes room and time in line with what it holds now.
 - Checking level names takes time in the square of their number, which shows at thousands of levels.
 

@@ -27,13 +27,28 @@ pub fn rank<K: Key + Copy + Owned, V, S: Copy + Owned, E>(
 
   // The groups are in the order of their first entries, and the sort keeps that for ties.
   groups = entries.group_by(entry => entry.key[level.position])
-  var siblings = groups.map((part, covered) => {
-    Sibling { part, count: covered.size, summary: summarize(covered, start, step) }
-  })
+  var siblings = List<Sibling<K, S>>()
+  for part, covered in groups {
+    siblings.push(Sibling { part, count: covered.size, summary: summarize(covered, start, step) })
 
+    // A summary may be large, so those that can no longer be kept are dropped a batch at a time.
+    if level.limit is some(limit) and siblings.size / 2 > limit {
+      keep_first(edit siblings, level, order)
+    }
+  }
+
+  keep_first(edit siblings, level, order)
+  Ranking { position: level.position, kept: Set.of(siblings.map(sibling => sibling.part)) }
+}
+
+// Sorts the siblings, and drops any that are past the level's limit.
+fn keep_first<K, S, E>(
+  edit siblings: List<Sibling<K, S>>,
+  level: ShownLevel,
+  order: fn(Str, Sibling<K, S>, Sibling<K, S>) -> Bool fails E,
+) fails E {
   siblings.sort_with((a, b) => order(level.name, a, b))
   if level.limit is some(limit) { siblings.truncate(limit) }
-  Ranking { position: level.position, kept: Set.of(siblings.map(sibling => sibling.part)) }
 }
 
 // Ranks these parts by where each first comes, and keeps as many as the level's limit allows.
