@@ -15,10 +15,45 @@ expect_output() {
   diff - actual
 }
 
-# The README's example prints what its comments say.
-awk '/^```/ { inside = /stet/; next } inside' "$package/README.md" > src/main.stet
+readme_example() {
+  awk -v wanted="$1" '/^```/ { inside = /stet/ && ++seen == wanted; next } inside' "$package/README.md"
+}
+
+# The README's first example prints what its comments say.
+readme_example 1 > src/main.stet
 stet add "$package" local/levelmap
 sed -n 's|.*Console.print.*  // ||p' src/main.stet | expect_output
+
+# Its second takes york from one map to another, and loses nothing if that's refused.
+cat > src/main.stet <<END
+import local/levelmap { Collisions, LevelMap }
+
+type Stock = LevelMap<Text, Int>
+
+fn take_york(edit first: Stock, edit second: Stock) {
+$(readme_example 2 | sed 's/^/  /')
+}
+
+fn lines(stock: Stock) -> List<Text> {
+  stock.entries().map(entry => "{entry.key.join(" ")} {entry.value}")
+}
+
+fn main() {
+  for (product, count) in [("tea", 5), ("milk", 1)] {
+    var first = Stock.new(["store", "product"]), second = Stock.new(["store", "product"])
+    first.put(["york", "tea"], 7)
+    first.put(["york", "jam"], 2)
+    second.put(["york", product], count)
+    take_york(edit first, edit second) catch Collisions { keys } { Console.print("{keys}") }
+    Console.print("{lines(first)} {lines(second)}")
+  }
+}
+END
+expect_output <<'END'
+[["york", "tea"]]
+["york tea 7", "york jam 2"] ["york tea 5"]
+[] ["york milk 1", "york tea 7", "york jam 2"]
+END
 
 # Each call that can be refused is here, and it only compiles if all of its failures can be printed.
 cat > src/main.stet <<'END'
