@@ -2,7 +2,7 @@
 // can't import this file.
 import ./levelmap { LevelError, LevelMap, Report, Sibling, WrongKeySize }
 import ./reports/layout { can_show }
-import ./selections { is_selection }
+import ./selections { is_selection, selects }
 import ./levels { are_among, are_distinct, is_reordering, parts_at, reordering_is_undone }
 
 // Reordering the levels and putting them back restores the same entries.
@@ -31,6 +31,28 @@ pub fn cut_and_restore(edit map: LevelMap<Text, Int>, selection: [(Text, Text)])
 
   slice = map.cut(selection)
   map.graft(selection, slice)
+}
+
+// Taking a slice to another map in README.md's way loses nothing.
+pub fn take_slice(
+  edit first: LevelMap<Text, Int>,
+  edit second: LevelMap<Text, Int>,
+  selection: [(Text, Text)],
+) {
+  require first.levels == second.levels
+
+  claim if fails { identical(first, old first) and identical(second, old second) }
+  claim if succeeds {
+    every key: List<Text> {
+      if selects(selection, first.levels, key) and (old first).at(key) is some(value) {
+        first.at(key) is none and second.at(key) == value and (old second).at(key) is none
+      } else {
+        first.at(key) == (old first).at(key) and second.at(key) == (old second).at(key)
+      }
+    }
+  }
+
+  second.graft(selection, first.cut(selection))
 }
 
 // Adding a level and removing it again leaves the same levels, and as many entries as there were.
