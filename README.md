@@ -63,6 +63,14 @@ A *selection*, such as `[("product", "tea")]`, fixes the part at any of the leve
 | `graft_with(selection, slice, combine)` | The same, but a key that's taken gets `combine(existing, incoming)`. With the selection `[]`, it merges two maps. |
 | `move(source, target)` | Cuts and grafts in one call, so that a refusal removes nothing. |
 
+**Warning: `second.graft(york, first.cut(york))` can lose entries.** The cut has already happened by the time that the graft is refused, so its entries are then in neither map. The same goes for a `graft_with` that fails. Within one map, use `move`. Between two, graft a copy, and only cut once that has succeeded:
+
+```stet
+york: List<(Text, Text)> = [("store", "york")]
+second.graft(york, first.slice(york))  // If this is refused, both maps are as they were.
+_ = first.cut(york)
+```
+
 | Levels | |
 |-|-|
 | `reordered(levels)`, `swapped(a, b)` | A new map with the levels in another order. |
@@ -123,6 +131,7 @@ Of slices:
 - `graft` never overwrites an entry. If the levels fit, it either adds all of the slice, or changes nothing and lists each colliding key once.
 - `graft_with` combines the values that collide and keeps the rest. It's only refused if the levels don't fit. If it's refused or `combine` fails, the map is unchanged.
 - `move` loses and overwrites nothing. If both selections fix the same levels, it either takes each selected entry to its new key and leaves the rest, or changes nothing and lists each colliding key once. Otherwise it's refused, and changes nothing.
+- Between two maps with the same levels in the same order, grafting a slice and then cutting it either takes just the selected entries across and overwrites none, or leaves both maps as they were.
 
 Of levels:
 - `reordered` accepts any order of the levels and `swapped` any two, and both keep each value under the same named parts. Putting the levels back restores the same entries.
@@ -157,4 +166,4 @@ Of totals and reports, whatever the order, limits and list of columns:
 - Which name a `LevelError` holds and why, the numbers in a `WrongKeySize`, and the failures' messages.
 - That a call stops at your function's first failure and passes it on, and that a failed `update` keeps what it did to an existing value.
 
-tests/ has examples, and compares generated runs of calls with a plain list of rows. Those runs include bad level names, keys of the wrong size and functions that fail. Totals and reports are compared with plain versions too, under generated orders, limits and lists of columns. test/installed.sh runs the example above in a program that has added the package. Speed and memory are only measured, by test/large.stet and test/memory.stet.
+tests/ has examples, and compares generated runs of calls with a plain list of rows. Those runs include bad level names, keys of the wrong size and functions that fail. Totals and reports are compared with plain versions too, under generated orders, limits and lists of columns. test/installed.sh runs the examples above in programs that have added the package. Speed and memory are only measured, by test/large.stet and test/memory.stet.

@@ -52,7 +52,8 @@ pub fn take_slice(
     }
   }
 
-  second.graft(selection, first.cut(selection))
+  second.graft(selection, first.slice(selection))
+  _ = first.cut(selection)
 }
 
 // Adding a level and removing it again leaves the same levels, and as many entries as there were.
