@@ -123,3 +123,48 @@ part(others) others false 1 5.5
 Report { columns: [others], rows: [Row { parts: [], $cells }, Row { parts: [part(others)], $cells }] }
 [part(feb), part(jan)]
 END
+
+# Entries and siblings print, and entries and reports can be sent as JSON.
+cat > src/main.stet <<'END'
+import json { Json }
+import local/levelmap { Entry, Heading, LevelMap, Report }
+
+data Listing is Json { entries: List<Entry<Text, Int>> }
+data Reply is Json { report: Report<Text, Int> }
+
+fn add(take sum: Int, _key: [Text], sold: Int) -> Int { sum + sold }
+
+fn main() {
+  var sales = LevelMap<Text, Int>.new(["store", "month"])
+  for (store, month, sold) in [
+    ("leeds", "jan", 5), ("leeds", "feb", 3), ("leeds", "mar", 9), ("york", "jan", 7),
+    ("hull", "jan", 1), ("hull", "feb", 8), ("bath", "feb", 4), ("bath", "mar", 6),
+  ] {
+    sales.put([store, month], sold)
+  }
+
+  york = sales.slice([("store", "york")])
+  Console.print("{york.entries()}")
+  Console.print(json.encode(york.entries()))
+  Console.print(json.encode(Listing { entries: york.entries() }))
+
+  var leeds = ""
+  _ = sales.report(["store"], 0, add, order: (_, a, b) => {
+    if a.part == "leeds" { leeds = "{a}" }
+    if b.part == "leeds" { leeds = "{b}" }
+    false
+  })
+  Console.print(leeds)
+
+  Console.print(json.encode(Reply { report: york.report([], 0, add, across: "month") }))
+  Console.print(json.encode(Heading<Text>.others))
+}
+END
+expect_output <<'END'
+[Entry { key: ["jan"], value: 7 }]
+[{"key":["jan"],"value":7}]
+{"entries":[{"key":["jan"],"value":7}]}
+Sibling { part: leeds, count: 3, summary: 17 }
+{"report":{"columns":[{"part":"jan"}],"rows":[{"parts":[],"count":1,"summary":7,"cells":[{"column":{"part":"jan"},"count":1,"summary":7}]}]}}
+"others"
+END
