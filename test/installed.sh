@@ -168,3 +168,85 @@ Sibling { part: leeds, count: 3, summary: 17 }
 {"report":{"columns":[{"part":"jan"}],"rows":[{"parts":[],"count":1,"summary":7,"cells":[{"column":{"part":"jan"},"count":1,"summary":7}]}]}}
 "others"
 END
+
+# Every type of result prints if its parts do, and reads back from JSON and from bytes.
+cat > src/main.stet <<'END'
+import bytes { Bytes }
+import json { Json }
+import local/levelmap { Cell, Entry, Heading, LevelMap, Report, Row, Sibling }
+
+data Name { word: Text }
+type Part = year(Int) | name(Text)
+
+data Results<K, S> {
+  entry: Entry<K, S>,
+  sibling: Sibling<K, S>,
+  report: Report<K, S>,
+  row: Row<K, S>,
+  cell: Cell<K, S>,
+  heading: Heading<K>,
+}
+
+Results<K: Json, S: Json> is Json
+
+data Saved is Bytes { results: Results<Text, Int> }
+
+fn results_of<K: Key + Copy + Owned, S: Copy + Owned>(part: K, value: S) -> Results<K, S> {
+  var map = LevelMap<K, S>.new(["down", "across"])
+  map.put([part, part], value)
+  report = map.report(["down"], value, (_, _, last) => last, across: "across", limits: [("down", 0)])
+  Results {
+    entry: map.entries()[0],
+    sibling: Sibling { part, count: 1, summary: value },
+    row: report.rows[1],
+    cell: report.rows[1].cells[0],
+    heading: report.columns[0],
+    report,
+  }
+}
+
+fn reads_back<K: Key + Copy + Owned + Json, S: Equal + Copy + Owned + Json>(
+  part: K,
+  value: S,
+) -> Bool {
+  results = results_of(part, value)
+  json.try_decode<Results<K, S>>(json.encode(results)) == results
+}
+
+fn prints<K: Key + Copy + Owned + Shown, S: Copy + Owned + Shown>(part: K, value: S) -> Bool {
+  results = results_of(part, value)
+  "{results.entry}".ends_with("value: {value} }")
+    and "{results.sibling}" == "Sibling \{ part: {part}, count: 1, summary: {value} }"
+    and "{results}".count("summary: {value}") == 8
+}
+
+fn check<K: Key + Copy + Owned + Shown + Json, S: Equal + Copy + Owned + Shown + Json>(
+  part: K,
+  value: S,
+) {
+  Console.print("{prints(part, value)} {reads_back(part, value)}")
+}
+
+fn main() {
+  check<Text, Text>("york", "tea")
+  check<u8, F64>(1, 0.5)
+  check<Name, List<Int>>(Name { word: "york" }, [1, 2])
+  check<Part, Name>(:year(2026), Name { word: "tea" })
+  check<(Int, Text), Map<Text, Int>>((1, "a"), Map.of_pairs([("tea", 1)]))
+
+  // An optional can't be printed on its own, but it can be written.
+  Console.print("{reads_back<Int, Int?>(1, none)} {reads_back<Int, Int?>(1, 2)}")
+
+  saved = Saved { results: results_of<Text, Int>("york", 7) }
+  Console.print("{bytes.try_decode<Saved>(bytes.encode(saved)) == saved}")
+}
+END
+expect_output <<'END'
+true true
+true true
+true true
+true true
+true true
+true true
+true
+END
