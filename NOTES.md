@@ -1,7 +1,7 @@
 # Notes
 
 ## Open questions
-None.
+- Should a `Sibling` with an optional summary print? The ticket asks for printing when the summary can be printed on its own, and an optional can't, so for now it doesn't, and nor does a report. But one that held only numbers, such as a `Sibling<Int, Int?>`, used to print by Stet's default, which a type loses once it says how it prints. Such a program now has to print the fields.
 
 ## Rules that must always hold
 1. I never find an empty branch, whatever I did to the map.
@@ -22,6 +22,7 @@ None.
 - The levels of one map share one key type. A variant serves for a mix.
 - Removing a level and collapsing one are two calls. Removing is refused, like a graft, if entries would collide.
 - Lining up keeps every entry of the deeper map, with a partner or without. A second call finds the shallow entries that nothing matched.
+- A text that's a value, a summary or a sibling's part prints without quotes. The parts of an entry's key have them.
 - Keys may reach a log: a refusal's message shows the ones that collide.
 - If its combining function fails, `graft_with` leaves the map as it was, even though that takes a copy of each value that it combines.
 - Two entries with the same key collide even if their values are equal.

@@ -93,7 +93,7 @@ A *summary* begins as `start`, and `step(so_far, key, value)` returns it with on
 | `totals(levels, start, step)` | A map with just those levels, in that order, and a summary wherever there are entries. With `[]`, it holds the grand total under the key `[]`, unless the map is empty. |
 | `report(down, start, step)` | A `Report { columns, rows }`, with the levels in `down` going down the page. |
 
-A `Row { parts, count, summary, cells }` says how many entries it covers, and their summary. The grand total has no parts and comes first, and each row is followed at once by those beneath it. Only an empty map's grand total covers nothing. Each part and column is a `Heading`, which is `:part(k)` or `:others`. A report and all that it holds can be printed, if K and the summary can.
+A `Row { parts, count, summary, cells }` says how many entries it covers, and their summary. The grand total has no parts and comes first, and each row is followed at once by those beneath it. Only an empty map's grand total covers nothing. Each part and column is a `Heading`, which is `:part(k)` or `:others`.
 
 | A report's options | |
 |-|-|
@@ -103,6 +103,9 @@ A `Row { parts, count, summary, cells }` says how many entries it covers, and th
 | `columns: ["jan", "feb"]` | Makes these parts the columns, in this order, even if they have no entries. One that's listed twice keeps its first place, and `order` isn't asked about them. A limit keeps that many of the first, empty or not. Entries whose part is dropped or isn't listed go in an `:others` column, which is only there if there are any. Without `across`, the list has no effect. |
 
 Names are checked before your functions run. One that the map lacks is `:unknown`, a level that's kept, shown or limited twice is `:repeated`, and one that's limited but not shown is `:missing`.
+
+## Printing and JSON
+An `Entry`, a `Sibling`, and a `Report` and all that it holds can be printed, if their parts, values and summaries can be printed on their own, which an optional can't. They can be written as JSON, or in any other format, if those can. In JSON a heading is `{"part":"jan"}` or `"others"`.
 
 ## Costs
 - A call on one key takes a hash lookup for each level. On average that's so for `remove` too, however many siblings there are.
@@ -162,7 +165,7 @@ Of totals and reports, whatever the order, limits and list of columns:
 - The order of `entries` and `children`.
 - That a report's rows follow your order and limits, and that its columns do when there's no list. The proofs say that the numbers shown are right, but not which parts are shown and which go in `:others`, even with no limit.
 - That each row is followed at once by those beneath it, and that an `:others` row comes last and has none beneath it.
-- That names are checked before a step or an order runs, that the order isn't asked about listed columns, and how a report prints.
+- That names are checked before a step or an order runs, that the order isn't asked about listed columns, and how results print and are written as JSON.
 - Which name a `LevelError` holds and why, the numbers in a `WrongKeySize`, and the failures' messages.
 - That a call stops at your function's first failure and passes it on, and that a failed `update` keeps what it did to an existing value.
 

@@ -41,7 +41,10 @@ pub fn take_slice(
 ) {
   require first.levels == second.levels
 
-  claim if fails { identical(first, old first) and identical(second, old second) }
+  claim if fails {
+    identical(first, old first) and identical(second, old second)
+  }
+
   claim if succeeds {
     every key: List<Text> {
       if selects(selection, first.levels, key) and (old first).at(key) is some(value) {

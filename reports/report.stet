@@ -1,4 +1,5 @@
 // What a report holds.
+import format { Coded }
 
 // `rows` has the grand total first, and each row is followed at once by those beneath it.
 pub data Report<K, S> { columns: List<Heading<K>>, rows: List<Row<K, S>> }
@@ -40,3 +41,16 @@ Heading<K: Shown> is Shown {
     }
   }
 }
+
+Sibling<K: Shown, S: Shown> is Shown {
+  fn text(self) -> Text {
+    "Sibling \{ part: {@part}, count: {@count}, summary: {@summary} }"
+  }
+}
+
+// A type that says how it prints has no format unless it asks. These give JSON and all the rest.
+Report<K: Coded<F>, S: Coded<F>> is Coded
+Row<K: Coded<F>, S: Coded<F>> is Coded
+Cell<K: Coded<F>, S: Coded<F>> is Coded
+Heading<K: Coded<F>> is Coded
+Sibling<K: Coded<F>, S: Coded<F>> is Coded

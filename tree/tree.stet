@@ -3,6 +3,7 @@
 
 part comparing, listing, merging, selecting
 
+import format { Coded }
 import ../levels { pick }
 import ../ordered/ordered_map { OrderedMap }
 
