@@ -28,6 +28,15 @@ pub fn Order.start(self) -> Size {
   @slots?.start else 0
 }
 
+// The slot just after the items of a list that has this size.
+pub fn Order.end(self, size: Size) -> Size {
+  require @filled() <= size
+
+  claim result == @slot(size)
+
+  if @slots is some(slots) { slots.size() + size - slots.filled() } else { size }
+}
+
 // Returns the position and the slot of the first item that's in this slot or a later one. If
 // there's none, the position is past the end of the list.
 pub fn Order.first_from(self, least: Size) -> (Size, Size) {

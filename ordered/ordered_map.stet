@@ -24,6 +24,10 @@ pub fn OrderedMap.has(self, key: K) -> Bool { @unordered.has(key) }
 
 pub fn OrderedMap.get(self, key: K) -> edit V? { @unordered.get(key) }
 
+pub fn OrderedMap.key_at(self, at: Size) -> read K { @unordered.key_at(at) }
+
+pub fn OrderedMap.value_at(self, at: Size) -> edit V { @unordered.value_at(at) }
+
 pub fn OrderedMap.get_or_insert(edit self, key: K, take value: V) -> edit V {
   @unordered.get_or_insert(key, value)
 }
@@ -48,6 +52,20 @@ pub fn OrderedMap.remove(edit self, key: K) {
   }
 }
 
+pub fn OrderedMap.keys(self) -> List<K> {
+  claim result.all_distinct(key => key) and every key: K { result.has(key) == @has(key) }
+
+  var keys = List<K>()
+  for at in @walk() {
+    invariant keys.all_distinct(key => key)
+    invariant every key: K { keys.has(key) == (@has(key) and not _rest.has(key)) }
+
+    keys.push(@key_at(at))
+  }
+
+  keys
+}
+
 // Moves the keys and values out, in order.
 pub fn OrderedMap.into_list(take self) -> List<(K, V)> {
   claim is_permutation(result, (old self).unordered.into_list())
@@ -69,18 +87,21 @@ pub fn OrderedMap.into_list(take self) -> List<(K, V)> {
   pairs
 }
 
-// Visits each key and value, in order.
+// Visits each entry's position, in order. Reaching a value by `value_at` lets the compiler see that
+// a recursion into it ends.
 pub fn OrderedMap.walk(self) -> Walk<K, V> {
   claim identical(result.map, self)
   claim every key: K { result.has(key) == @has(key) }
 
-  Walk { map: self, next_slot: @order.start() }
+  Walk { map: self, next_slot: @order.start(), end: @order.end(@unordered.size) }
 }
 
 pub type Walk<K: Key + Copy + Owned, V: Copy + Owned> {
   pub readonly map: read OrderedMap<K, V>,
   next_slot: Size,
+  end: Size,
 }
+  claim @end == @map.order.slot(@map.unordered.size)
 
 // Whether a key is still to come.
 pub spec fn Walk.has(self, key: K) -> Bool { @map.slot(key) is some(slot) and slot >= @next_slot }
@@ -91,22 +112,23 @@ pub spec fn Walk.left(self) -> [MapEntry<K, V>] {
 }
 
 pub Walk<K, V> is Iterator {
-  fn next(edit self) -> (read K, read V)? {
+  fn next(edit self) -> Size? {
     spec before = old self
 
+    claim result is none or old @next_slot < @next_slot <= @end
     claim identical(@map, before.map)
-    claim if result is some((key, value)) {
-      before.has(key) and identical(@map.unordered.get(key), some(value)) and every other: K {
-        @has(other) == (before.has(other) and other != key)
-          and @has(other) == @map.comes_before(key, other)
+    claim if result is some(at) {
+      at < @map.unordered.size and before.has(@map.key_at(at)) and every other: K {
+        @has(other) == (before.has(other) and other != @map.key_at(at))
+          and @has(other) == @map.comes_before(@map.key_at(at), other)
       }
     } else {
       every key: K { not before.has(key) and not @has(key) }
     }
 
     (at, slot) = @map.order.first_from(@next_slot)
-    if at >= @map.unordered.size { return none }
+    if slot >= @end { return none }
     @next_slot = slot + 1
-    (@map.unordered.key_at(at), @map.unordered.value_at(at))
+    at
   }
 }

@@ -27,7 +27,8 @@ test "an ordered map agrees with a list of pairs" (size: Number, steps: List<Ste
       }
     }
 
-    expect map.walk().map(((key, value)) => (Int(key), Int(value))) == pairs
+    expect map.walk().map(at => (Int(map.key_at(at)), Int(map.value_at(at)))) == pairs
+    expect map.keys() == pairs.map(pair => pair.0)
     expect map.into_list() == pairs
     expect pairs.all(((key, value)) => map.get(key) == value)
   }

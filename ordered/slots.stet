@@ -6,7 +6,7 @@ pub type Slots { positions: List<Size?>, slot_of: List<Size>, pub readonly start
   claim every slot, held in @positions {
     if held is some(at) { @slot_of.get(at) == slot }
   }
-  claim @start <= @positions.size
+  claim @start <= @positions.size and @slot_of.size <= @positions.size
 
 pub fn Slots.new() -> Slots { Slots { positions: [], slot_of: [], start: 0 } }
 
@@ -92,5 +92,6 @@ pub fn Slots.close_gaps(edit self) {
     positions.push(at)
   }
 
+  proof pigeonhole_in_range(slot_of, slot => slot, 0, positions.size)
   self = Slots { positions, slot_of, start: 0 }
 }

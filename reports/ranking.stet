@@ -29,6 +29,8 @@ pub fn rank<K: Key + Copy + Owned, V, S: Copy + Owned, E>(
   groups = entries.group_by(entry => entry.key[level.position])
   var siblings = List<Sibling<K, S>>()
   for part, covered in groups {
+    invariant every sibling in siblings { groups.has(sibling.part) }
+
     siblings.push(Sibling { part, count: covered.size, summary: summarize(covered, start, step) })
 
     // A summary may be large, so those that can no longer be kept are dropped a batch at a time.
@@ -38,6 +40,7 @@ pub fn rank<K: Key + Copy + Owned, V, S: Copy + Owned, E>(
   }
 
   keep_first(edit siblings, level, order)
+  prove every part, _ in groups { has_part(entries, level.position, part) }
   Ranking { position: level.position, kept: Set.of(siblings.map(sibling => sibling.part)) }
 }
 

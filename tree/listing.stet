@@ -15,9 +15,9 @@ Entry<K: Coded<F>, V: Coded<F>> is Coded
 // Visits the entries in the order that `entries` lists them, with `path` in front of each key.
 pub fn Tree.each<K, V, E>(self, edit path: List<K>, visit: fn([K], V) fails E) fails E {
   if @value is some(value) { visit(path, value) }
-  for (part, child) in @children.walk() {
-    path.push(part)
-    child.each(edit path, visit)
+  for at in @children.walk() {
+    path.push(@children.key_at(at))
+    @children.value_at(at).each(edit path, visit)
     _ = path.pop()
   }
 }
@@ -46,7 +46,7 @@ pub fn Tree.filter_map<K, V, U: Copy + Owned, E>(
   }
 
   var converted = Tree<K, U>.of(if @value is some(value) { convert(path, value) } else { none })
-  for (part, child) in @children.walk() {
+  for at in @children.walk() {
     invariant every done, _ in converted.children.unordered { not _rest.has(done) }
     invariant every depth: Size {
       if @has_depth(depth) { converted.has_depth(depth) }
@@ -64,6 +64,8 @@ pub fn Tree.filter_map<K, V, U: Copy + Owned, E>(
       }
     }
 
+    part = @children.key_at(at)
+    child = @children.value_at(at)
     path.push(part)
     converted.attach(part, child.filter_map(edit path, convert))
     _ = path.pop()
@@ -111,7 +113,7 @@ fn Tree.list_entries(self, edit path: List<K>, edit entries: List<Entry<K, V>>) 
   }
 
   if @value is some(value) { entries.push(Entry { key: path, value }) }
-  for (part, child) in @children.walk() {
+  for at in @children.walk() {
     invariant path == old path
     invariant entries.size >= old entries.size
     invariant entries.size + _rest.left().sum(rest => rest.value.count) == old entries.size + @count
@@ -133,8 +135,8 @@ fn Tree.list_entries(self, edit path: List<K>, edit entries: List<Entry<K, V>>) 
       }
     }
 
-    path.push(part)
-    child.list_entries(edit path, edit entries)
+    path.push(@children.key_at(at))
+    @children.value_at(at).list_entries(edit path, edit entries)
     _ = path.pop()
   }
 }
@@ -151,7 +153,7 @@ pub fn Tree.pick_from_keys(self, edit path: List<K>, positions: [Size], edit pic
   }
 
   if @value is not none { picked.add(pick(path, positions)) }
-  for (part, child) in @children.walk() {
+  for at in @children.walk() {
     invariant path == old path
     invariant every parts: List<K> {
       picked.has(parts)
@@ -161,8 +163,8 @@ pub fn Tree.pick_from_keys(self, edit path: List<K>, positions: [Size], edit pic
         })
     }
 
-    path.push(part)
-    child.pick_from_keys(edit path, positions, edit picked)
+    path.push(@children.key_at(at))
+    @children.value_at(at).pick_from_keys(edit path, positions, edit picked)
     _ = path.pop()
   }
 }

@@ -53,7 +53,7 @@ pub fn Tree.overlap(self, other: Tree<K, V>) -> Tree<K, ()> {
 
   is_in_both = @value is not none and other.value is not none
   var overlap = Tree<K, ()>.of(if is_in_both { some(()) } else { none })
-  for (part, child) in @children.walk() {
+  for at in @children.walk() {
     invariant every done, _ in overlap.children.unordered { not _rest.has(done) }
     invariant every key: List<K> {
       is_done = key.is_empty() or not _rest.has(key[0])
@@ -61,6 +61,8 @@ pub fn Tree.overlap(self, other: Tree<K, V>) -> Tree<K, ()> {
         == (is_done and @at(key) is not none and other.at(key) is not none)
     }
 
+    part = @children.key_at(at)
+    child = @children.value_at(at)
     if other.children.get(part) is some(twin) { overlap.attach(part, child.overlap(twin)) }
   }
 

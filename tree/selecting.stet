@@ -18,7 +18,7 @@ pub fn Tree.slice(self, pattern: [K?]) -> Tree<K, V> {
   }
 
   var slice = Tree<K, V>.new()
-  for (part, child) in @children.walk() {
+  for at in @children.walk() {
     invariant slice.has_depth(free_count(pattern))
     invariant every done, _ in slice.children.unordered { not _rest.has(done) }
     invariant every key: List<K> {
@@ -30,6 +30,8 @@ pub fn Tree.slice(self, pattern: [K?]) -> Tree<K, V> {
       }
     }
 
+    part = @children.key_at(at)
+    child = @children.value_at(at)
     slice.attach(part, child.slice(pattern[1..]))
   }
 
@@ -53,7 +55,7 @@ pub fn Tree.cut(edit self, pattern: [K?]) -> Tree<K, V> {
   if pattern[0] is some(part) { return @cut_under(part, pattern[1..]) }
 
   var slice = Tree<K, V>.new()
-  parts = @children.walk().map(((part, _)) => copy part)
+  parts = @children.keys()
   for done, part in parts {
     invariant @has_depth(pattern.size) and slice.has_depth(free_count(pattern))
     invariant @count + slice.count == old @count

@@ -180,5 +180,15 @@ pub fn Tree.child_counts(self) -> List<(K, Size)> {
     result.count(child => child.0 == part) == if @count_at([part]) > 0 { 1 } else { 0 }
   }
 
-  @children.walk().map(((part, child)) => (copy part, child.count))
+  var counts = List<(K, Size)>()
+  for at in @children.walk() {
+    invariant every (part, count) in counts { count > 0 and count == @count_at([part]) }
+    invariant every part: K {
+      counts.count(child => child.0 == part) == Int(@children.has(part) and not _rest.has(part))
+    }
+
+    counts.push((@children.key_at(at), @children.value_at(at).count))
+  }
+
+  counts
 }
