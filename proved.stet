@@ -2,6 +2,7 @@
 // can't import this file.
 import ./levelmap { LevelError, LevelMap, Report, Sibling, WrongKeySize }
 import ./reports/layout { can_show }
+import ./reports/rows { without_cells }
 import ./selections { is_selection, selects }
 import ./levels { are_among, are_distinct, is_reordering, parts_at, reordering_is_undone }
 
@@ -199,8 +200,8 @@ pub fn report_with_and_without_list<E>(
     }
   }
 
-  (
-    map.report(down, start, step, across, limits, order, columns),
-    map.report(down, start, step, across, limits, order),
-  )
+  with_list = map.report(down, start, step, across, limits, order, columns)
+  without_list = map.report(down, start, step, across, limits, order)
+  prove identical(without_cells(with_list.rows), without_cells(without_list.rows))
+  (with_list, without_list)
 }
