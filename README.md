@@ -122,6 +122,7 @@ On 100 × 100 × 100 entries, no call took more than about a second, and nor did
 Of every map:
 - No call leaves an empty branch, or a key with the wrong number of parts. No call but `rename` changes the levels of the map that it's called on.
 - `entries` has each entry exactly once. `size`, `is_empty` and `count` agree with it, and `children` lists each part that has entries under it once, with their true number.
+- No call changes the order in which `entries` lists the entries that it leaves in a map, whatever it removes, cuts, moves or adds.
 - `==` is true just when two maps have the same levels in the same order, and the same entries.
 
 Of entries:
@@ -162,11 +163,11 @@ Of totals and reports, whatever the order, limits and list of columns:
 
 ### What's only tested
 - What `each` visits.
-- The order of `entries` and `children`.
+- That a new part goes last, and the order of `children`, of `each`, and of the entries in a slice or any other new map.
 - That a report's rows follow your order and limits, and that its columns do when there's no list. The proofs say that the numbers shown are right, but not which parts are shown and which go in `:others`, even with no limit.
 - That each row is followed at once by those beneath it, and that an `:others` row comes last and has none beneath it.
 - That names are checked before a step or an order runs, that the order isn't asked about listed columns, and how results print and are written as JSON.
 - Which name a `LevelError` holds and why, the numbers in a `WrongKeySize`, and the failures' messages.
 - That a call stops at your function's first failure and passes it on, and that a failed `update` keeps what it did to an existing value.
 
-tests/ has examples, and compares generated runs of calls with a plain list of rows. Those runs include bad level names, keys of the wrong size and functions that fail. Totals and reports are compared with plain versions too, under generated orders, limits and lists of columns. test/installed.sh runs the examples above in programs that have added the package. Speed and memory are only measured, by test/large.stet and test/memory.stet.
+tests/ has examples, and compares generated runs of calls with a plain list of rows, order included. Those runs include bad level names, keys of the wrong size and functions that fail. Totals and reports are compared with plain versions too, under generated orders, limits and lists of columns. test/installed.sh runs the examples above in programs that have added the package. Speed and memory are only measured, by test/large.stet and test/memory.stet.

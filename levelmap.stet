@@ -34,6 +34,8 @@ pub type LevelMap<K: Key + Copy + Owned, V: Copy + Owned> {
   // Every key has one part for each level.
   claim @root.has_depth(@levels.size)
   claim every pub method except [rename] { @levels == old @levels }
+  // No call changes the order of the entries that it leaves.
+  claim every pub method { @keeps_order_of(old self) }
 
 // Two maps are equal if they have the same levels in the same order, and the same entries in any.
 LevelMap is Equal
@@ -52,6 +54,32 @@ pub proof fn equal_means_same_entries<K: Key + Copy + Owned, V: Copy + Owned + E
       tree.equal_trees_agree(a.root, b.root, key)
     }
   }
+}
+
+// Whether the entries that both maps have are in the same order in each, for use in claims.
+pub spec fn LevelMap.keeps_order_of(self, earlier: LevelMap<K, V>) -> Bool {
+  @root.keeps_order_of(earlier.root)
+}
+
+// That order is the one that `entries` lists them in.
+pub proof fn kept_order_shows_in_entries<K: Key + Copy + Owned, V: Copy + Owned>(
+  earlier: LevelMap<K, V>,
+  later: LevelMap<K, V>,
+  a: List<K>,
+  b: List<K>,
+) {
+  require later.keeps_order_of(earlier)
+  require later.at(a) is not none, later.at(b) is not none
+
+  claim if is_listed_before(a, b, earlier.entries()) { is_listed_before(a, b, later.entries()) }
+
+  tree.only_one_comes_first(later.root, a, b)
+}
+
+spec fn is_listed_before<K: Key, V>(a: [K], b: [K], entries: [Entry<K, V>]) -> Bool {
+  entries.find_where(entry => entry.key == a) is some(first)
+    and entries.find_where(entry => entry.key == b) is some(second)
+    and first < second
 }
 
 pub type Entry<K, V> = tree.Entry<K, V>

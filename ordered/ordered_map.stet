@@ -68,7 +68,9 @@ pub fn OrderedMap.keys(self) -> List<K> {
 
 // Moves the keys and values out, in order.
 pub fn OrderedMap.into_list(take self) -> List<(K, V)> {
-  claim is_permutation(result, (old self).unordered.into_list())
+  claim result.all_distinct(pair => pair.0)
+  claim every (key, value) in result { identical((old self).get(key), some(value)) }
+  claim every key: K { not (old self).has(key) or result.any(pair => pair.0 == key) }
 
   var order = take @order, left = @unordered.into_list()
   if order.filled() == 0 { return left }

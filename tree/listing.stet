@@ -83,6 +83,7 @@ pub fn Tree.entries(self) -> List<Entry<K, V>> {
   }
 
   claim every prefix: List<K> { count_under(result, prefix) == @count_at(prefix) }
+  claim @lists_in_order([], result, 0)
 
   var entries = List<Entry<K, V>>(), path = List<K>()
   entries.reserve(@count)
@@ -112,6 +113,8 @@ fn Tree.list_entries(self, edit path: List<K>, edit entries: List<Entry<K, V>>) 
     count_under(entries, prefix) - count_under(old entries, prefix) == @count_below(path, prefix)
   }
 
+  claim @lists_in_order(path, entries, old entries.size)
+
   if @value is some(value) { entries.push(Entry { key: path, value }) }
   for at in @children.walk() {
     invariant path == old path
@@ -132,6 +135,13 @@ fn Tree.list_entries(self, edit path: List<K>, edit entries: List<Entry<K, V>>) 
         added == entries.size - old entries.size
       } else {
         added == if is_to_come { 0 } else { @count_below(path, prefix) }
+      }
+    }
+
+    invariant @lists_in_order(path, entries, old entries.size)
+    invariant every i in old entries.size..entries.size {
+      if entries[i].key.get(path.size) is some(done) {
+        every part: K { not _rest.has(part) or @children.comes_before(done, part) }
       }
     }
 
@@ -174,13 +184,22 @@ spec fn has_parts<K: Key>(key: [K], positions: [Size], parts: [K]) -> Bool {
     and every i, at in positions { at < key.size and parts[i] == key[at] }
 }
 
-// The next three speak of whole keys, for a tree that's the branch at `path` of a larger one.
+// The next four speak of whole keys, for a tree that's the branch at `path` of a larger one.
 spec fn Tree.at_below(self, path: [K], key: [K]) -> V? {
   if path.is_prefix_of(key) { @at(key[path.size..]) } else { none }
 }
 
 spec fn Tree.holds_below(self, path: [K], entry: Entry<K, V>) -> Bool {
   identical(@at_below(path, entry.key), some(entry.value))
+}
+
+pub spec fn Tree.lists_in_order(self, path: [K], entries: [Entry<K, V>], start: Size) -> Bool {
+  every j in start..entries.size {
+    every i in start..j {
+      (a, b) = (entries[i].key, entries[j].key)
+      min(a.size, b.size) >= path.size and @comes_before(a[path.size..], b[path.size..])
+    }
+  }
 }
 
 spec fn Tree.count_below(self, path: [K], prefix: [K]) -> Int {

@@ -79,6 +79,7 @@ pub fn Tree.put_all(edit self, take other: Tree<K, V>) {
   }
 
   claim every key: List<K> { identical(@at(key), other.at(key) else (old self).at(key)) }
+  claim @keeps_order_of(old self)
 
   spec incoming = other
   Tree { value, children, .. } = take other
@@ -87,21 +88,41 @@ pub fn Tree.put_all(edit self, take other: Tree<K, V>) {
   spec all = branches
   for done, (part, child) in take branches {
     invariant @count >= old @count
+    invariant @keeps_order_of(old self)
+    invariant every depth: Size {
+      if (old self).has_depth(depth) and incoming.has_depth(depth) { @has_depth(depth) }
+    }
 
     invariant every key: List<K> {
       is_done = key.is_empty() or all[..done].any(pair => pair.0 == key[0])
       identical(@at(key), (if is_done { incoming.at(key) } else { none }) else (old self).at(key))
     }
 
-    edit twin = @children.get(part) else {
-      @attach(part, child)
-      continue
-    }
-
-    @count -= twin.count
-
-    // allow(deep-input): it goes one call deeper for each of the map's levels.
-    twin.put_all(child)
-    @count += twin.count
+    @put_under(part, child)
   }
+}
+
+// Moves another tree's entries in under one part.
+fn Tree.put_under(edit self, take part: K, take child: Tree<K, V>) {
+  claim terminates
+  claim @count >= old @count
+  claim every depth: Size {
+    if depth > 0 and (old self).has_depth(depth) and child.has_depth(depth - 1) {
+      @has_depth(depth)
+    }
+  }
+
+  claim every key: List<K> {
+    incoming = if key.first() == part { child.at(key[1..]) } else { none }
+    identical(@at(key), incoming else (old self).at(key))
+  }
+
+  claim @keeps_order_of(old self)
+
+  edit twin = @children.get(part) else return @attach(part, child)
+  @count -= twin.count
+
+  // allow(deep-input): it goes two calls deeper for each of the map's levels.
+  twin.put_all(child)
+  @count += twin.count
 }

@@ -49,6 +49,8 @@ pub fn Tree.cut(edit self, pattern: [K?]) -> Tree<K, V> {
     identical(@at(key), if matches(key, pattern) { none } else { (old self).at(key) })
   }
 
+  claim @keeps_order_of(old self)
+
   if is_all_free(pattern) { return replace(edit self, Tree.new()) }
 
   // allow(deep-input): it goes two calls deeper for each of the map's levels.
@@ -59,6 +61,7 @@ pub fn Tree.cut(edit self, pattern: [K?]) -> Tree<K, V> {
   for done, part in parts {
     invariant @has_depth(pattern.size) and slice.has_depth(free_count(pattern))
     invariant @count + slice.count == old @count
+    invariant @keeps_order_of(old self)
     invariant every attached, _ in slice.children.unordered { parts[..done].has(attached) }
     invariant every key: List<K> {
       is_moved = matches(key, pattern) and parts[..done].has(key[0])
@@ -102,6 +105,8 @@ fn Tree.cut_under(edit self, part: K, pattern: [K?]) -> Tree<K, V> {
       identical(@at(key), (old self).at(key))
     }
   }
+
+  claim @keeps_order_of(old self)
 
   edit child = @children.get(part) else return Tree.new()
   slice = child.cut(pattern)

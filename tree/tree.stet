@@ -47,6 +47,34 @@ pub spec fn Tree.has_depth(self, depth: Int) -> Bool {
     and every _, child in @children.unordered { depth > 0 and child.has_depth(depth - 1) }
 }
 
+// Whether `entries` lists one key before another, if the tree has both.
+pub spec fn Tree.comes_before(self, a: [K], b: [K]) -> Bool {
+  if a.is_empty() or b.is_empty() { return a.size < b.size }
+  if a[0] != b[0] { return @children.comes_before(a[0], b[0]) }
+  child = @children.get(a[0]) else return false
+  child.comes_before(a[1..], b[1..])
+}
+
+pub proof fn only_one_comes_first<K: Key + Copy + Owned, V: Copy + Owned>(
+  tree: Tree<K, V>,
+  a: [K],
+  b: [K],
+) {
+  claim not (tree.comes_before(a, b) and tree.comes_before(b, a))
+}
+
+// Whether the entries that both trees have are in the same order in each.
+pub spec fn Tree.keeps_order_of(self, earlier: Tree<K, V>) -> Bool {
+  every a: List<K> {
+    every b: List<K> {
+      is_kept = @at(a) is not none and @at(b) is not none
+      if is_kept and earlier.at(a) is not none and earlier.at(b) is not none {
+        @comes_before(a, b) == earlier.comes_before(a, b)
+      }
+    }
+  }
+}
+
 pub fn Tree.get(self, key: [K]) -> read V? {
   from self
   claim terminates
@@ -69,6 +97,8 @@ pub fn Tree.put(edit self, key: [K], take value: V) -> ignorable V? {
     identical(@at(other), if other == key { some(value) } else { (old self).at(other) })
   }
 
+  claim @keeps_order_of(old self)
+
   previous = if key.is_empty() {
     replace(edit @value, value)
   } else {
@@ -88,6 +118,8 @@ pub fn Tree.remove(edit self, key: [K]) -> ignorable V? {
   claim every other: List<K> {
     identical(@at(other), if other == key { none } else { (old self).at(other) })
   }
+
+  claim @keeps_order_of(old self)
 
   removed = if key.is_empty() {
     @value.take()
@@ -120,6 +152,7 @@ pub fn Tree.change_at<K, V, E>(edit self, key: [K], change: fn(edit V) fails E) 
   }
 
   claim if (old self).has_depth(key.size) { @has_depth(key.size) }
+  claim @keeps_order_of(old self)
 
   if key.is_empty() {
     edit value = @value else return false
@@ -143,6 +176,8 @@ fn Tree.attach(edit self, take part: K, take child: Tree<K, V>) {
   claim every key: List<K> {
     identical(@at(key), if key.first() == part { child.at(key[1..]) } else { (old self).at(key) })
   }
+
+  claim @keeps_order_of(old self)
 
   if child.count == 0 { return }
   @count += child.count
