@@ -57,7 +57,6 @@ pub fn OrderedMap.keys(self) -> List<K> {
 
   var keys = List<K>()
   for at in @walk() {
-    invariant keys.all_distinct(key => key)
     invariant every key: K { keys.has(key) == (@has(key) and not _rest.has(key)) }
 
     keys.push(@key_at(at))

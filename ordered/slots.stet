@@ -72,7 +72,6 @@ pub fn Slots.close_gaps(edit self) {
 
   var positions = List<Size?>(), slot_of = copy @slot_of
   for done, held in @positions {
-    invariant slot_of.size == @slot_of.size
     invariant every at, slot in slot_of {
       @slot_of[at] >= done or (slot < positions.size and positions[slot] == at)
     }

@@ -87,12 +87,6 @@ pub fn Tree.put_all(edit self, take other: Tree<K, V>) {
   branches = children.into_list()
   spec all = branches
   for done, (part, child) in take branches {
-    invariant @count >= old @count
-    invariant @keeps_order_of(old self)
-    invariant every depth: Size {
-      if (old self).has_depth(depth) and incoming.has_depth(depth) { @has_depth(depth) }
-    }
-
     invariant every key: List<K> {
       is_done = key.is_empty() or all[..done].any(pair => pair.0 == key[0])
       identical(@at(key), (if is_done { incoming.at(key) } else { none }) else (old self).at(key))
