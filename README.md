@@ -114,6 +114,7 @@ An `Entry`, a `Sibling`, and a `Report` and all that it holds can be printed, if
 - `totals` and `report` copy each entry once, and `start` for each summary. `totals` steps through each entry once. `report` does so once for each row and cell that covers it, and once more at each level where it's put in order. A cell that's left out costs nothing.
 - The number of summaries that a report holds at once goes by what it shows. While it chooses among siblings, it holds about twice as many as their limit, however many it leaves out.
 - A branch gives back room as it shrinks, so a slice or a copy takes room and time in line with what it holds now.
+- Visiting a branch is slower once it has lost children: up to four times, for a million that were all replaced in a random order.
 - Checking level names takes time in the square of their number, which shows at thousands of levels.
 
 On 100 × 100 × 100 entries, no call took more than about a second, and nor did a report of a million entries with 100,000 rows and 100,000 columns, listed or not (test/large.stet).
