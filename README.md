@@ -105,7 +105,7 @@ A `Row { parts, count, summary, cells }` says how many entries it covers, and th
 Names are checked before your functions run. One that the map lacks is `:unknown`, a level that's kept, shown or limited twice is `:repeated`, and one that's limited but not shown is `:missing`.
 
 ## Printing and JSON
-An `Entry`, a `Sibling`, and a `Report` and all that it holds can be printed, if their parts, values and summaries can be printed on their own, which an optional can't. They can be written as JSON, or in any other format, if those can. In JSON a heading is `{"part":"jan"}` or `"others"`.
+An `Entry`, a `Sibling`, and a `Report` and all that it holds can be printed, if their parts, values and summaries can be printed on their own. An optional can't, so a sibling or a report with an optional summary doesn't print. They can all be written as JSON, or in any other format, if what they hold can. In JSON a heading is `{"part":"jan"}` or `"others"`.
 
 ## Costs
 - A call on one key takes a hash lookup for each level. On average that's so for `remove` too, however many siblings there are.
