@@ -158,6 +158,12 @@ fn main() {
 
   Console.print(json.encode(Reply { report: york.report([], 0, add, across: "month") }))
   Console.print(json.encode(Heading<Text>.others))
+  Console.print(json.encode(sales.report(["store"], 0, add, limits: [("store", 1)])))
+
+  var total = LevelMap<Text, Int>.new([])
+  total.put([], 4)
+  Console.print("{total.entries()}")
+  Console.print(json.encode(total.entries()))
 }
 END
 expect_output <<'END'
@@ -167,6 +173,9 @@ expect_output <<'END'
 Sibling { part: leeds, count: 3, summary: 17 }
 {"report":{"columns":[{"part":"jan"}],"rows":[{"parts":[],"count":1,"summary":7,"cells":[{"column":{"part":"jan"},"count":1,"summary":7}]}]}}
 "others"
+{"columns":[],"rows":[{"parts":[],"count":8,"summary":43,"cells":[]},{"parts":[{"part":"leeds"}],"count":3,"summary":17,"cells":[]},{"parts":["others"],"count":5,"summary":26,"cells":[]}]}
+[Entry { key: [], value: 4 }]
+[{"key":[],"value":4}]
 END
 
 # Every type of result prints if its parts do, and reads back from JSON and from bytes.

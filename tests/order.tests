@@ -62,3 +62,52 @@ test "a graft meets its slice's entries in their order" {
 
   expect met == [3, 9, 1, 8, 4, 6]
 }
+
+test "swapped levels and totals follow the order of the entries that are left" {
+  var sales = store_sales()
+  sales.remove(["york", "jan"])
+  sales.remove(["leeds", "jan"])
+  expect lines(sales.swapped("store", "month"))
+    == ["feb/leeds 3", "feb/hull 8", "feb/bath 4", "mar/leeds 9", "mar/bath 6", "jan/hull 1"]
+  expect lines(sales.totals(["month"], 0, add)) == ["feb 15", "mar 15", "jan 1"]
+}
+
+test "a collapse combines values in the order of the entries that are left" {
+  var sales = store_sales()
+  sales.remove(["leeds", "jan"])
+  expect lines(sales.collapsed("store", (so_far, next) => 10 * so_far + next))
+    == ["feb 384", "mar 96", "jan 71"]
+}
+
+test "a store that vanishes and comes back loses a tie in a report" {
+  var sales = store_sales()
+  for month in ["jan", "feb", "mar"] { sales.remove(["leeds", month]) }
+  sales.put(["leeds", "jan"], 9)
+  sales.put(["leeds", "feb"], 1)
+  report = sales.report(
+    ["store"],
+    0,
+    add,
+    limits: [("store", 1)],
+    order: (_, a, b) => a.summary > b.summary,
+  )
+  expect report.rows.map(row => row.parts) == [[], [:part("bath")], [:others]]
+  expect report.rows.map(row => (row.count, row.summary)) == [(7, 36), (2, 10), (5, 26)]
+}
+
+test "a copy and its original each keep their own order" {
+  var original = store_sales(), copied = copy original
+  copied.remove(["york", "jan"])
+  original.remove(["hull", "jan"])
+  original.remove(["hull", "feb"])
+  copied.put(["ely", "jan"], 2)
+  expect parts_under(original, []) == ["leeds", "york", "bath"]
+  expect parts_under(copied, []) == ["leeds", "hull", "bath", "ely"]
+}
+
+test "what moves into a branch goes after what was there" {
+  var sales = store_sales()
+  sales.move([("store", "york")], [("store", "bath")])
+  expect parts_under(sales, []) == ["leeds", "hull", "bath"]
+  expect parts_under(sales, ["bath"]) == ["feb", "mar", "jan"]
+}

@@ -72,6 +72,22 @@ test "each level can have an order of its own" {
   ]
 }
 
+test "a limit keeps the largest, if the order puts a NaN last" {
+  var ratios = LevelMap<Text, F64>.new(["store"])
+  ratios.put(["leeds"], 1.0)
+  ratios.put(["york"], 0.0 / 0.0)
+  ratios.put(["hull"], 5.0)
+  report = ratios.report(
+    ["store"],
+    0.0,
+    (sum, _, ratio) => sum + ratio,
+    limits: [("store", 1)],
+    order: (_, a, b) => a.summary > b.summary or (b.summary.is_nan() and not a.summary.is_nan()),
+  )
+  expect report.rows.map(row => row.parts) == [[], [:part("hull")], [:others]]
+  expect report.rows.map(row => row.count) == [3, 1, 2]
+}
+
 test "a limit of 0 leaves only the others" {
   report = monthly_sales().report(["region", "store"], 0, add, limits: [("region", 0)])
   expect lines(report) == ["total (8, 60)", "* (8, 60)"]
