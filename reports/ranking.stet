@@ -1,6 +1,6 @@
 // Puts the parts of one level in order, and shares entries out among those that are kept.
 
-part ranking_proofs
+part ranking_proofs, ranking_specs
 
 import ../tree/tree { Entry }
 import ./covering { are_first_listed, are_headings, has_other_parts, parts_in }
@@ -69,9 +69,6 @@ pub fn rank_as_listed<K: Key + Copy + Owned>(parts: [K], level: ShownLevel) -> R
   Ranking { position: level.position, kept }
 }
 
-// The parts that are kept, in order.
-pub spec fn Ranking.parts(self) -> [K] { @kept.items().map(item => item.key) }
-
 // Returns a heading for each part that's kept, in order, and then one for the others if asked.
 pub fn Ranking.headings(self, has_others: Bool) -> List<Heading<K>> {
   claim are_headings(result, @parts(), has_others)
@@ -105,81 +102,6 @@ pub fn Ranking.split<K, V>(self, entries: [read Entry<K, V>]) -> List<Group<K, V
   groups.sort_by(((heading, _)) => @place_of(heading))
   proof sizes_add_up(self, groups, entries, groups.size)
   groups
-}
-
-// Whether each group has all of the entries under its heading, and every entry is in a group.
-pub spec fn Ranking.is_split<K, V>(
-  self,
-  groups: [Group<K, V>],
-  entries: [read Entry<K, V>],
-) -> Bool {
-  opaque
-
-  (every entry in entries {
-    any group in groups { @puts_under(group.0, entry.key) }
-  })
-    and every (heading, covered) in groups {
-      @keeps(heading)
-        and covered.size > 0
-        and identical(covered, entries.filter(entry => @puts_under(heading, entry.key)))
-    }
-}
-
-// Whether no heading comes twice, and nothing follows the others.
-pub spec fn are_apart<K: Key, V>(groups: [Group<K, V>]) -> Bool {
-  opaque
-
-  every j in 0..groups.size {
-    every i in 0..j { groups[i].0 != groups[j].0 and groups[i].0 is not :others }
-  }
-}
-
-// Whether each part that's kept has some of these entries.
-pub spec fn Ranking.is_filled_by<K, V>(self, entries: [read Entry<K, V>]) -> Bool {
-  every part: K {
-    if @kept.has(part) { has_part(entries, @position, part) }
-  }
-}
-
-// Every key is long enough, but leaving that out makes `rank` much quicker to prove.
-pub spec fn has_part<K: Key, V>(entries: [read Entry<K, V>], position: Int, part: K) -> Bool {
-  opaque
-
-  any entry in entries {
-    entry.key.get(position) is none or entry.key[position] == part
-  }
-}
-
-pub spec fn Ranking.are_in_order(self, headings: [Heading<K>]) -> Bool {
-  opaque
-
-  every j in 0..headings.size {
-    every i in 0..j { @place(headings[i]) < @place(headings[j]) }
-  }
-}
-
-pub spec fn Ranking.place(self, heading: Heading<K>) -> Int {
-  if heading is :part(part) and @kept.position(part) is some(at) { at } else { @kept.size }
-}
-
-// Whether these are the headings of the parts that are kept, and of any entries that are left.
-pub spec fn Ranking.is_shown_by<K, V>(
-  self,
-  columns: [Heading<K>],
-  entries: [read Entry<K, V>],
-) -> Bool {
-  are_headings(columns, @parts(), has_other_parts(entries, @position, @parts()))
-}
-
-pub spec fn Ranking.keeps(self, heading: Heading<K>) -> Bool {
-  if heading is :part(part) { @kept.has(part) }
-}
-
-pub spec fn Ranking.puts_under(self, heading: Heading<K>, key: [K]) -> Bool {
-  key.get(@position) is some(part) and match heading {
-    :part(shown) => shown == part and @kept.has(part)
-    :others => not @kept.has(part)
-  }
 }
 
 fn Ranking.heading_of(self, key: [K]) -> Heading<K> {

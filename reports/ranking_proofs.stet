@@ -1,4 +1,6 @@
-// The lemmas behind `Ranking.split`.
+// The lemmas about a ranking: `sizes_add_up` says that the groups of a split hold as many entries
+// as it was given, and `headings_have_places` that the headings are those of the parts that are
+// kept.
 
 part of ranking
 

@@ -174,127 +174,3 @@ proof fn group_agrees<K: Key + Copy + Owned, V>(
 
   claim all_agree(parts + [groups[done].0], groups[done].1, positions) and groups[done].1.size > 0
 }
-
-// The columns are just the parts that were kept, so they tell which entries a cell has.
-pub proof fn columns_show_ranking<K: Key + Copy + Owned, V, S: Copy + Owned, E>(
-  rows: [Row<K, S>],
-  columns: [Heading<K>],
-  entries: [read Entry<K, V>],
-  positions: [Int],
-  across: Ranking<K>?,
-  start: S,
-  step: fn(take S, [K], V) -> S fails E,
-) {
-  require is_outline(rows, []), all_sum_up(rows, entries, positions, across, start, step)
-
-  spec filled = rows[0].cells.map(cell => cell.column)
-
-  require if across is some(ranking) { are_headings(columns, ranking.parts(), filled.has(:others)) }
-
-  claim if across is some(ranking) {
-    ranking.is_shown_by(columns, entries) and parts_in(columns) == ranking.parts()
-  }
-
-  claim if across is some(ranking) and ranking.is_filled_by(entries) { columns == filled }
-
-  claim if across is some(ranking) {
-    every row in rows {
-      covered = covered_by(rows, row.parts, entries, positions)
-      has_cells(row, covered, columns, ranking.position, start, step)
-    }
-  }
-
-  if across is some(ranking) {
-    totals_fill_columns(rows[0].cells, columns, entries, ranking, start, step)
-    prove every row in rows {
-      has_cells(
-        row,
-        covered_by(rows, row.parts, entries, positions),
-        columns,
-        ranking.position,
-        start,
-        step,
-      )
-    } by {
-      cells_follow_columns(
-        row,
-        covered_by(rows, row.parts, entries, positions),
-        columns,
-        entries,
-        ranking,
-        start,
-        step,
-      )
-    }
-  }
-}
-
-proof fn cells_follow_columns<K: Key + Copy + Owned, V, S: Copy + Owned, E>(
-  row: Row<K, S>,
-  covered: [read Entry<K, V>],
-  columns: [Heading<K>],
-  entries: [read Entry<K, V>],
-  ranking: Ranking<K>,
-  start: S,
-  step: fn(take S, [K], V) -> S fails E,
-) {
-  require follow_ranking(ranking, columns, entries)
-  require are_cells(row.cells, covered, ranking, start, step), row.count == covered.size
-  require every entry in covered {
-    any other in entries { other.key == entry.key }
-  }
-
-  claim has_cells(row, covered, columns, ranking.position, start, step)
-
-  prove follows(row.cells.map(cell => cell.column), columns) by {
-    prove every cell in row.cells { columns.has(cell.column) }
-  }
-}
-
-// The grand total has a cell in each column that has entries.
-proof fn totals_fill_columns<K: Key + Copy + Owned, V, S: Copy + Owned, E>(
-  totals: [Cell<K, S>],
-  columns: [Heading<K>],
-  entries: [read Entry<K, V>],
-  ranking: Ranking<K>,
-  start: S,
-  step: fn(take S, [K], V) -> S fails E,
-) {
-  spec filled = totals.map(cell => cell.column)
-
-  require are_cells(totals, entries, ranking, start, step)
-  require are_headings(columns, ranking.parts(), filled.has(:others))
-
-  claim ranking.is_shown_by(columns, entries) and parts_in(columns) == ranking.parts()
-  claim follow_ranking(ranking, columns, entries)
-  claim if ranking.is_filled_by(entries) { columns == filled }
-
-  headings_have_places(ranking, columns, filled.has(:others))
-  prove every column in filled {
-    any entry in entries { ranking.puts_under(column, entry.key) }
-  }
-
-  if ranking.is_filled_by(entries) {
-    prove every column in columns { filled.has(column) } by {
-      if column is :part(part) { prove has_part(entries, ranking.position, part) }
-    }
-
-    same_members_sorted(filled, columns, (a, b) => ranking.place(a) < ranking.place(b))
-  }
-}
-
-// Whether the columns put each of these entries where the ranking does, and in the same order.
-spec fn follow_ranking<K: Key + Copy + Owned, V>(
-  ranking: Ranking<K>,
-  columns: [Heading<K>],
-  entries: [read Entry<K, V>],
-) -> Bool {
-  (every column in columns { columns.find(column) == ranking.place(column) })
-    and every entry in entries {
-      every column: Heading<K> {
-        is_in_column(columns, column, entry.key, ranking.position)
-            == ranking.puts_under(column, entry.key)
-          and (columns.has(column) or not ranking.puts_under(column, entry.key))
-      }
-    }
-}

@@ -1,6 +1,6 @@
 // Makes a report's rows.
 
-part bare_rows, row_proofs
+part bare_rows, column_proofs, row_proofs, row_specs
 
 import ../tree/tree { Entry }
 import ./covering {
@@ -105,72 +105,4 @@ fn cells_of<K: Key + Copy + Owned, V, S: Copy + Owned, E>(
   columns.split(entries).map(((column, covered)) => {
     Cell { column, count: covered.size, summary: summarize(covered, start, step) }
   })
-}
-
-// Like `has_cells`, but by the columns' ranking, which is known before the report lists them.
-pub spec fn are_cells<K: Key + Copy + Owned, V, S: Copy + Owned, E>(
-  cells: [Cell<K, S>],
-  entries: [read Entry<K, V>],
-  columns: Ranking<K>,
-  start: S,
-  step: fn(take S, [K], V) -> S fails E,
-) -> Bool {
-  opaque
-
-  cells.sum(cell => cell.count) == entries.size
-    and cells.all_distinct(cell => cell.column)
-    and columns.are_in_order(cells.map(cell => cell.column))
-    and (every entry in entries {
-      any cell in cells { columns.puts_under(cell.column, entry.key) }
-    })
-    and every cell in cells {
-      covered = entries.filter(entry => columns.puts_under(cell.column, entry.key))
-      cell.count == covered.size
-        and cell.count > 0
-        and is_summary(cell.summary, covered, start, step)
-    }
-}
-
-// Whether a row's count, summary and cells are those of these entries.
-pub spec fn sums_up<K: Key + Copy + Owned, V, S: Copy + Owned, E>(
-  row: Row<K, S>,
-  entries: [read Entry<K, V>],
-  across: Ranking<K>?,
-  start: S,
-  step: fn(take S, [K], V) -> S fails E,
-) -> Bool {
-  opaque
-
-  row.count == entries.size
-    and is_summary(row.summary, entries, start, step)
-    and if across is some(columns) {
-      are_cells(row.cells, entries, columns, start, step)
-    } else {
-      row.cells.is_empty()
-    }
-}
-
-pub spec fn all_sum_up<K: Key + Copy + Owned, V, S: Copy + Owned, E>(
-  rows: [Row<K, S>],
-  entries: [read Entry<K, V>],
-  positions: [Int],
-  across: Ranking<K>?,
-  start: S,
-  step: fn(take S, [K], V) -> S fails E,
-) -> Bool {
-  opaque
-
-  every row in rows {
-    sums_up(row, covered_by(rows, row.parts, entries, positions), across, start, step)
-  }
-}
-
-pub spec fn all_agree<K: Key, V>(
-  parts: [Heading<K>],
-  entries: [read Entry<K, V>],
-  positions: [Int],
-) -> Bool {
-  opaque
-
-  every entry in entries { agrees(parts, entry.key, positions) }
 }
