@@ -10,8 +10,8 @@ import ./levels as naming {
   pick, position_of, positions_of,
 }
 import ./reports/covering {
-  add_up_from, are_first_listed, are_headings, covered_by, has_cells, has_other_parts, is_outline,
-  parts_in,
+  add_up_from, are_first_listed, are_headings, cells_match_columns, covered_by, has_other_parts,
+  is_outline, parts_in,
 }
 import ./reports/layout { can_show, limit_on, shown_levels }
 import ./reports/ranking { rank, rank_as_listed }

@@ -115,7 +115,7 @@ pub fn LevelMap.report<K, V, S: Copy + Owned, E>(
   claim if succeeds and across is some(name) {
     @levels.find(name) is some(position) and every row in result.rows {
       covered = covered_by(result.rows, row.parts, all, positions)
-      has_cells(row, covered, result.columns, position, start, step)
+      cells_match_columns(row, covered, result.columns, position, start, step)
     }
   }
 

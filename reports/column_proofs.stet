@@ -20,7 +20,7 @@ pub proof fn columns_show_ranking<K: Key + Copy + Owned, V, S: Copy + Owned, E>(
   require if across is some(ranking) { are_headings(columns, ranking.parts(), filled.has(:others)) }
 
   claim if across is some(ranking) {
-    ranking.is_shown_by(columns, entries) and parts_in(columns) == ranking.parts()
+    ranking.yields_columns(columns, entries) and parts_in(columns) == ranking.parts()
   }
 
   claim if across is some(ranking) and ranking.is_filled_by(entries) { columns == filled }
@@ -28,14 +28,14 @@ pub proof fn columns_show_ranking<K: Key + Copy + Owned, V, S: Copy + Owned, E>(
   claim if across is some(ranking) {
     every row in rows {
       covered = covered_by(rows, row.parts, entries, positions)
-      has_cells(row, covered, columns, ranking.position, start, step)
+      cells_match_columns(row, covered, columns, ranking.position, start, step)
     }
   }
 
   if across is some(ranking) {
     totals_fill_columns(rows[0].cells, columns, entries, ranking, start, step)
     prove every row in rows {
-      has_cells(
+      cells_match_columns(
         row,
         covered_by(rows, row.parts, entries, positions),
         columns,
@@ -44,7 +44,7 @@ pub proof fn columns_show_ranking<K: Key + Copy + Owned, V, S: Copy + Owned, E>(
         step,
       )
     } by {
-      cells_follow_columns(
+      ranked_cells_match_columns(
         row,
         covered_by(rows, row.parts, entries, positions),
         columns,
@@ -57,7 +57,7 @@ pub proof fn columns_show_ranking<K: Key + Copy + Owned, V, S: Copy + Owned, E>(
   }
 }
 
-proof fn cells_follow_columns<K: Key + Copy + Owned, V, S: Copy + Owned, E>(
+proof fn ranked_cells_match_columns<K: Key + Copy + Owned, V, S: Copy + Owned, E>(
   row: Row<K, S>,
   covered: [read Entry<K, V>],
   columns: [Heading<K>],
@@ -66,15 +66,15 @@ proof fn cells_follow_columns<K: Key + Copy + Owned, V, S: Copy + Owned, E>(
   start: S,
   step: fn(take S, [K], V) -> S fails E,
 ) {
-  require follow_ranking(ranking, columns, entries)
-  require are_cells(row.cells, covered, ranking, start, step), row.count == covered.size
+  require groups_as_columns_do(ranking, columns, entries)
+  require cells_match_ranking(row.cells, covered, ranking, start, step), row.count == covered.size
   require every entry in covered {
     any other in entries { other.key == entry.key }
   }
 
-  claim has_cells(row, covered, columns, ranking.position, start, step)
+  claim cells_match_columns(row, covered, columns, ranking.position, start, step)
 
-  prove follows(row.cells.map(cell => cell.column), columns) by {
+  prove are_in_order(row.cells.map(cell => cell.column), columns) by {
     prove every cell in row.cells { columns.has(cell.column) }
   }
 }
@@ -90,11 +90,11 @@ proof fn totals_fill_columns<K: Key + Copy + Owned, V, S: Copy + Owned, E>(
 ) {
   spec filled = totals.map(cell => cell.column)
 
-  require are_cells(totals, entries, ranking, start, step)
+  require cells_match_ranking(totals, entries, ranking, start, step)
   require are_headings(columns, ranking.parts(), filled.has(:others))
 
-  claim ranking.is_shown_by(columns, entries) and parts_in(columns) == ranking.parts()
-  claim follow_ranking(ranking, columns, entries)
+  claim ranking.yields_columns(columns, entries) and parts_in(columns) == ranking.parts()
+  claim groups_as_columns_do(ranking, columns, entries)
   claim if ranking.is_filled_by(entries) { columns == filled }
 
   headings_have_places(ranking, columns, filled.has(:others))
@@ -112,7 +112,7 @@ proof fn totals_fill_columns<K: Key + Copy + Owned, V, S: Copy + Owned, E>(
 }
 
 // Whether the columns put each of these entries where the ranking does, and in the same order.
-spec fn follow_ranking<K: Key + Copy + Owned, V>(
+spec fn groups_as_columns_do<K: Key + Copy + Owned, V>(
   ranking: Ranking<K>,
   columns: [Heading<K>],
   entries: [read Entry<K, V>],

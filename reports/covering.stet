@@ -22,7 +22,7 @@ pub spec fn covers<K: Key, S>(
   positions: [Int],
 ) -> Bool {
   agrees(parts, key, positions)
-    and not (parts.has(:others) and is_shown(rows, parts.size, key, positions))
+    and not (parts.has(:others) and has_own_row(rows, parts.size, key, positions))
 }
 
 // Whether a key has each of these parts that's a real one.
@@ -33,14 +33,19 @@ pub spec fn agrees<K: Key>(parts: [Heading<K>], key: [K], positions: [Int]) -> B
 }
 
 // Whether a row at this depth has a key's own parts.
-pub spec fn is_shown<K: Key, S>(rows: [Row<K, S>], depth: Int, key: [K], positions: [Int]) -> Bool {
+pub spec fn has_own_row<K: Key, S>(
+  rows: [Row<K, S>],
+  depth: Int,
+  key: [K],
+  positions: [Int],
+) -> Bool {
   any row in rows {
     row.parts.size == depth and not row.parts.has(:others) and agrees(row.parts, key, positions)
   }
 }
 
 // Whether a row's cells share out the entries that it covers, each summing up those in its column.
-pub spec fn has_cells<K: Key + Copy, V, S: Copy + Owned, E>(
+pub spec fn cells_match_columns<K: Key + Copy, V, S: Copy + Owned, E>(
   row: Row<K, S>,
   covered: [read Entry<K, V>],
   columns: [Heading<K>],
@@ -52,7 +57,7 @@ pub spec fn has_cells<K: Key + Copy, V, S: Copy + Owned, E>(
 
   row.cells.sum(cell => cell.count) == row.count
     and row.cells.all_distinct(cell => cell.column)
-    and follows(row.cells.map(cell => cell.column), columns)
+    and are_in_order(row.cells.map(cell => cell.column), columns)
     and every cell in row.cells {
       inside = in_column(columns, cell.column, covered, position)
       columns.has(cell.column)
@@ -63,7 +68,7 @@ pub spec fn has_cells<K: Key + Copy, V, S: Copy + Owned, E>(
 }
 
 // Whether these items come in the order that they first do in `order`.
-pub spec fn follows<T: Key>(items: [T], order: [T]) -> Bool {
+pub spec fn are_in_order<T: Key>(items: [T], order: [T]) -> Bool {
   every j in 0..items.size {
     every i in 0..j { comes_before(items[i], items[j], order) }
   }
@@ -96,7 +101,7 @@ pub spec fn are_first_listed<K: Key>(kept: [K], listed: [K], limit: Size?) -> Bo
 
   (if limit is some(most) { kept.size <= most })
     and (every part in kept { listed.has(part) })
-    and follows(kept, listed)
+    and are_in_order(kept, listed)
     and every part in listed {
       kept.has(part)
         or (limit is some(most)

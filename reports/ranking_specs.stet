@@ -72,7 +72,7 @@ pub spec fn has_part<K: Key, V>(entries: [read Entry<K, V>], position: Int, part
 }
 
 // Whether these are the headings of the parts that are kept, and of any entries that are left.
-pub spec fn Ranking.is_shown_by<K, V>(
+pub spec fn Ranking.yields_columns<K, V>(
   self,
   columns: [Heading<K>],
   entries: [read Entry<K, V>],

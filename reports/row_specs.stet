@@ -30,14 +30,15 @@ pub spec fn sums_up<K: Key + Copy + Owned, V, S: Copy + Owned, E>(
   row.count == entries.size
     and is_summary(row.summary, entries, start, step)
     and if across is some(columns) {
-      are_cells(row.cells, entries, columns, start, step)
+      cells_match_ranking(row.cells, entries, columns, start, step)
     } else {
       row.cells.is_empty()
     }
 }
 
-// Like `has_cells`, but by the columns' ranking, which is known before the report lists them.
-pub spec fn are_cells<K: Key + Copy + Owned, V, S: Copy + Owned, E>(
+// What `cells_match_columns` says, but of the ranking across, since the rows are made before the
+// report lists its columns.
+pub spec fn cells_match_ranking<K: Key + Copy + Owned, V, S: Copy + Owned, E>(
   cells: [Cell<K, S>],
   entries: [read Entry<K, V>],
   columns: Ranking<K>,

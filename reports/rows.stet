@@ -4,8 +4,8 @@ part bare_rows, column_proofs, row_proofs, row_specs
 
 import ../tree/tree { Entry }
 import ./covering {
-  add_up_from, agrees, are_headings, count_beneath, covered_by, covers, follows, has_cells,
-  has_other_parts, in_column, parts_in, is_in_column, is_outline, is_shown,
+  add_up_from, agrees, are_headings, are_in_order, cells_match_columns, count_beneath, covered_by,
+  covers, has_other_parts, has_own_row, in_column, is_in_column, is_outline, parts_in,
 }
 import ./layout { ShownLevel }
 import ./ranking { Group, Ranking, are_apart, has_part, headings_have_places, rank }
@@ -100,7 +100,7 @@ fn cells_of<K: Key + Copy + Owned, V, S: Copy + Owned, E>(
   start: S,
   step: fn(take S, [K], V) -> S fails E,
 ) -> List<Cell<K, S>> fails E {
-  claim if succeeds { are_cells(result, entries, columns, start, step) }
+  claim if succeeds { cells_match_ranking(result, entries, columns, start, step) }
 
   columns.split(entries).map(((column, covered)) => {
     Cell { column, count: covered.size, summary: summarize(covered, start, step) }
