@@ -74,6 +74,7 @@ proof fn ranked_cells_match_columns<K: Key + Copy + Owned, V, S: Copy + Owned, E
 
   claim cells_match_columns(row, covered, columns, ranking.position, start, step)
 
+  order_goes_by_place(ranking, row.cells.map(cell => cell.column))
   prove are_in_order(row.cells.map(cell => cell.column), columns) by {
     prove every cell in row.cells { columns.has(cell.column) }
   }
@@ -107,6 +108,7 @@ proof fn totals_fill_columns<K: Key + Copy + Owned, V, S: Copy + Owned, E>(
       if column is :part(part) { prove has_part(entries, ranking.position, part) }
     }
 
+    order_goes_by_place(ranking, filled)
     same_members_sorted(filled, columns, (a, b) => ranking.place(a) < ranking.place(b))
   }
 }

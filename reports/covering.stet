@@ -69,6 +69,8 @@ pub spec fn cells_match_columns<K: Key + Copy, V, S: Copy + Owned, E>(
 
 // Whether these items come in the order that they first do in `order`.
 pub spec fn are_in_order<T: Key>(items: [T], order: [T]) -> Bool {
+  opaque
+
   every j in 0..items.size {
     every i in 0..j { comes_before(items[i], items[j], order) }
   }

@@ -3,7 +3,7 @@
 part ranking_proofs, ranking_specs
 
 import ../tree/tree { Entry }
-import ./covering { are_first_listed, are_headings, has_other_parts, parts_in }
+import ./covering { are_first_listed, are_headings, are_in_order, has_other_parts, parts_in }
 import ./layout { ShownLevel }
 import ./report { Heading, Sibling }
 import ./summaries { summarize }
@@ -81,7 +81,7 @@ pub fn Ranking.headings(self, has_others: Bool) -> List<Heading<K>> {
 // Returns a group for each heading that any of these entries come under, in order.
 pub fn Ranking.split<K, V>(self, entries: [read Entry<K, V>]) -> List<Group<K, V>> {
   claim @is_split(result, entries) and are_apart(result)
-  claim @are_in_order(result.map(group => group.0))
+  claim are_in_order(result.map(group => group.0), @all_headings())
   claim result.sum(group => group.1.size) == entries.size
 
   // This doesn't go through `kept`, since a row may have entries in only a few of many columns.
@@ -101,6 +101,7 @@ pub fn Ranking.split<K, V>(self, entries: [read Entry<K, V>]) -> List<Group<K, V
   var groups = by_heading.into_list()
   groups.sort_by(((heading, _)) => @place_of(heading))
   proof sizes_add_up(self, groups, entries, groups.size)
+  proof order_goes_by_place(self, groups.map(group => group.0))
   groups
 }
 

@@ -1,6 +1,7 @@
-// The lemmas about a ranking: `sizes_add_up` says that the groups of a split hold as many entries
-// as it was given, and `headings_have_places` that the headings are those of the parts that are
-// kept.
+// The lemmas about a ranking:
+// - `sizes_add_up`: the groups of a split hold as many entries as it was given.
+// - `headings_have_places`: the headings are those of the parts that are kept, each at its place.
+// - `order_goes_by_place`: sorting headings by their places puts them in the ranking's order.
 
 part of ranking
 
@@ -65,4 +66,21 @@ pub proof fn headings_have_places<K: Key + Copy + Owned>(
   }
 
   claim every at, column in columns { ranking.place(column) == at and columns.find(column) == at }
+}
+
+// Headings are in the ranking's order just when their places rise.
+pub proof fn order_goes_by_place<K: Key + Copy + Owned>(
+  ranking: Ranking<K>,
+  headings: [Heading<K>],
+) {
+  require every heading in headings { ranking.keeps(heading) }
+
+  claim are_in_order(headings, ranking.all_headings()) == every j in 0..headings.size {
+    every i in 0..j { ranking.place(headings[i]) < ranking.place(headings[j]) }
+  }
+
+  headings_have_places(ranking, ranking.all_headings(), true)
+  prove every heading in headings {
+    ranking.all_headings().find(heading) == ranking.place(heading)
+  }
 }

@@ -16,16 +16,14 @@ pub spec fn Ranking.puts_under(self, heading: Heading<K>, key: [K]) -> Bool {
   }
 }
 
-pub spec fn Ranking.place(self, heading: Heading<K>) -> Int {
-  if heading is :part(part) and @kept.position(part) is some(at) { at } else { @kept.size }
+// Every heading that an entry can come under, in order.
+pub spec fn Ranking.all_headings(self) -> [Heading<K>] {
+  @parts().map(part => Heading<K>.part(part)) + [:others]
 }
 
-pub spec fn Ranking.are_in_order(self, headings: [Heading<K>]) -> Bool {
-  opaque
-
-  every j in 0..headings.size {
-    every i in 0..j { @place(headings[i]) < @place(headings[j]) }
-  }
+// Where a heading that's kept is among `all_headings`.
+pub spec fn Ranking.place(self, heading: Heading<K>) -> Int {
+  if heading is :part(part) and @kept.position(part) is some(at) { at } else { @kept.size }
 }
 
 // Whether each group has all of the entries under its heading, and every entry is in a group.

@@ -49,7 +49,7 @@ pub spec fn cells_match_ranking<K: Key + Copy + Owned, V, S: Copy + Owned, E>(
 
   cells.sum(cell => cell.count) == entries.size
     and cells.all_distinct(cell => cell.column)
-    and columns.are_in_order(cells.map(cell => cell.column))
+    and are_in_order(cells.map(cell => cell.column), columns.all_headings())
     and (every entry in entries {
       any cell in cells { columns.puts_under(cell.column, entry.key) }
     })

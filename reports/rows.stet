@@ -8,7 +8,9 @@ import ./covering {
   covers, has_other_parts, has_own_row, in_column, is_in_column, is_outline, parts_in,
 }
 import ./layout { ShownLevel }
-import ./ranking { Group, Ranking, are_apart, has_part, headings_have_places, rank }
+import ./ranking {
+  Group, Ranking, are_apart, has_part, headings_have_places, order_goes_by_place, rank,
+}
 import ./report { Cell, Heading, Row, Sibling }
 import ./summaries { is_summary, summarize }
 
