@@ -19,6 +19,10 @@ pub proof fn columns_show_ranking<K: Key + Copy + Owned, V, S: Copy + Owned, E>(
 
   require if across is some(ranking) { are_headings(columns, ranking.parts(), filled.has(:others)) }
 
+  claim if across is none {
+    every row in rows { row.cells.is_empty() }
+  }
+
   claim if across is some(ranking) {
     ranking.yields_columns(columns, entries) and parts_in(columns) == ranking.parts()
   }

@@ -134,6 +134,14 @@ pub spec fn parts_in<K: Key + Copy>(headings: [Heading<K>]) -> [K] {
   headings.filter_map(heading => if heading is :part(part) { some(part) } else { none })
 }
 
+// Whether any entry has this part at a position of its key.
+pub spec fn has_part<K: Key, V>(entries: [read Entry<K, V>], position: Int, part: K) -> Bool {
+  opaque
+
+  any entry in entries { entry.key.get(position) == part }
+}
+
+// Whether any entry has a part at that position that isn't one of these.
 pub spec fn has_other_parts<K: Key, V>(
   entries: [read Entry<K, V>],
   position: Int,

@@ -3,7 +3,9 @@
 part ranking_proofs, ranking_specs
 
 import ../tree/tree { Entry }
-import ./covering { are_first_listed, are_headings, are_in_order, has_other_parts, parts_in }
+import ./covering {
+  are_first_listed, are_headings, are_in_order, has_other_parts, has_part, parts_in,
+}
 import ./layout { ShownLevel }
 import ./report { Heading, Sibling }
 import ./summaries { summarize }
@@ -22,8 +24,11 @@ pub fn rank<K: Key + Copy + Owned, V, S: Copy + Owned, E>(
   step: fn(take S, [K], V) -> S fails E,
   order: fn(Str, Sibling<K, S>, Sibling<K, S>) -> Bool fails E,
 ) -> Ranking<K> fails E {
+  // A key that's too short would panic, but saying so here makes this much quicker to prove.
+  spec are_long_enough = every entry in entries { level.position < entry.key.size }
+
   claim if succeeds { result.position == level.position }
-  claim if succeeds { result.is_filled_by(entries) }
+  claim if succeeds and are_long_enough { result.is_filled_by(entries) }
 
   // The groups are in the order of their first entries, and the sort keeps that for ties.
   groups = entries.group_by(entry => entry.key[level.position])
@@ -40,7 +45,10 @@ pub fn rank<K: Key + Copy + Owned, V, S: Copy + Owned, E>(
   }
 
   keep_first(edit siblings, level, order)
-  prove every part, _ in groups { has_part(entries, level.position, part) }
+  prove if are_long_enough {
+    every part, _ in groups { has_part(entries, level.position, part) }
+  }
+
   Ranking { position: level.position, kept: Set.of(siblings.map(sibling => sibling.part)) }
 }
 

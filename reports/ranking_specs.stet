@@ -60,15 +60,6 @@ pub spec fn Ranking.is_filled_by<K, V>(self, entries: [read Entry<K, V>]) -> Boo
   }
 }
 
-// Every key is long enough, but leaving that out makes `rank` much quicker to prove.
-pub spec fn has_part<K: Key, V>(entries: [read Entry<K, V>], position: Int, part: K) -> Bool {
-  opaque
-
-  any entry in entries {
-    entry.key.get(position) is none or entry.key[position] == part
-  }
-}
-
 // Whether these are the headings of the parts that are kept, and of any entries that are left.
 pub spec fn Ranking.yields_columns<K, V>(
   self,

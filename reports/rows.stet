@@ -5,12 +5,10 @@ part bare_rows, column_proofs, row_proofs, row_specs
 import ../tree/tree { Entry }
 import ./covering {
   add_up_from, agrees, are_headings, are_in_order, cells_match_columns, count_beneath, covered_by,
-  covers, has_other_parts, has_own_row, in_column, is_in_column, is_outline, parts_in,
+  covers, has_other_parts, has_own_row, has_part, in_column, is_in_column, is_outline, parts_in,
 }
 import ./layout { ShownLevel }
-import ./ranking {
-  Group, Ranking, are_apart, has_part, headings_have_places, order_goes_by_place, rank,
-}
+import ./ranking { Group, Ranking, are_apart, headings_have_places, order_goes_by_place, rank }
 import ./report { Cell, Heading, Row, Sibling }
 import ./summaries { is_summary, summarize }
 
