@@ -9,6 +9,7 @@ import ./levels as naming {
   are_among, are_distinct, check_distinct, check_known, check_none_missing, is_reordering, parts_at,
   pick, position_of, positions_of,
 }
+import ./list_lemmas { occurs_once }
 import ./reports/covering {
   add_up_from, are_first_listed, are_headings, cells_match_columns, covered_by, has_other_parts,
   is_outline, parts_in,

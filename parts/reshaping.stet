@@ -300,13 +300,3 @@ spec fn meets_at<K: Key>(longer: [K], at: Int, key: [K]) -> Bool {
 pub spec fn count_meeting<K: Key, V>(entries: [Entry<K, V>], at: Int, key: [K]) -> Int {
   entries.count(entry => meets_at(entry.key, at, key))
 }
-
-proof fn occurs_once<T: Key>(items: [T], item: T) {
-  require every j in 0..items.size {
-    every i in 0..j { items[i] != items[j] }
-  }
-
-  claim items.count_of(item) == if items.has(item) { 1 } else { 0 }
-
-  if items.size > 0 { occurs_once(items[..items.size - 1], item) }
-}

@@ -2,6 +2,7 @@
 
 part ranking_proofs, ranking_specs
 
+import ../list_lemmas { counts_add }
 import ../tree/tree { Entry }
 import ./covering {
   are_first_listed, are_headings, are_in_order, has_other_parts, has_part, parts_in,

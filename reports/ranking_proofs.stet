@@ -39,18 +39,6 @@ spec fn is_in_first<K: Key + Copy + Owned, V>(
   any i, group in groups { i < done and ranking.puts_under(group.0, key) }
 }
 
-proof fn counts_add<T: Exact>(
-  items: [T],
-  first: fn(T) -> Bool,
-  second: fn(T) -> Bool,
-  either: fn(T) -> Bool,
-) {
-  require every item in items { Int(either(item)) == Int(first(item)) + Int(second(item)) }
-  claim items.count(either) == items.count(first) + items.count(second)
-
-  if items.size > 0 { counts_add(items[..items.size - 1], first, second, either) }
-}
-
 // The headings are those of the parts that are kept, each at its place.
 pub proof fn headings_have_places<K: Key + Copy + Owned>(
   ranking: Ranking<K>,

@@ -148,18 +148,6 @@ proof fn join_sums_up<K: Key + Copy + Owned, V, S: Copy + Owned, E>(
   }
 }
 
-proof fn filter_twice<T: Exact>(
-  items: [T],
-  first: fn(T) -> Bool,
-  second: fn(T) -> Bool,
-  both: fn(T) -> Bool,
-) {
-  require every item in items { both(item) == (first(item) and second(item)) }
-  claim identical(items.filter(first).filter(second), items.filter(both))
-
-  if items.size > 0 { filter_twice(items[..items.size - 1], first, second, both) }
-}
-
 // A group's entries have their parent's parts, and the group's own.
 proof fn group_agrees<K: Key + Copy + Owned, V>(
   parts: [Heading<K>],

@@ -2,6 +2,7 @@
 
 part bare_rows, column_proofs, row_proofs, row_specs
 
+import ../list_lemmas { filter_twice }
 import ../tree/tree { Entry }
 import ./covering {
   add_up_from, agrees, are_headings, are_in_order, cells_match_columns, count_beneath, covered_by,
