@@ -3,7 +3,12 @@
 
 pub module
 
-part parts/grafting, parts/lining_up, parts/reporting, parts/reshaping, parts/slicing
+part parts/grafting
+part parts/lining_up
+part parts/reporting
+part parts/reshaping
+part parts/reshaping_specs
+part parts/slicing
 
 import ./levels as naming {
   are_among, are_distinct, check_distinct, check_known, check_none_missing, is_reordering, parts_at,

@@ -99,13 +99,7 @@ pub fn LevelMap.with_level<K, V, E>(
     every key: List<K> {
       every longer: List<K> {
         if result.fits(longer) and longer.without(at) == key {
-          if @at(key) is some(value) {
-            if part_of(key, value) returns new_part {
-              identical(result.at(longer), if new_part == longer[at] { some(value) } else { none })
-            }
-          } else {
-            result.at(longer) is none
-          }
+          is_under_new_part(result.at(longer), @at(key), key, longer[at], part_of)
         }
       }
     }
@@ -120,32 +114,15 @@ pub fn LevelMap.with_level<K, V, E>(
   entries = @entries()
   for done, entry in entries {
     invariant root.has_depth(levels.size) and root.count == done
-    invariant every key: List<K> {
-      if root.at(key) is not none {
-        entries[..done].any(earlier => earlier.key == key.without(at))
-      }
-    }
-
-    invariant every key: List<K> {
-      every other: List<K> {
-        if other.size == levels.size and other.without(at) == key {
-          is_done = entries[..done].any(earlier => earlier.key == key)
-          if is_done and @at(key) is some(value) {
-            if part_of(key, value) returns new_part {
-              identical(root.at(other), if new_part == other[at] { some(value) } else { none })
-            }
-          } else {
-            root.at(other) is none
-          }
-        }
-      }
-    }
+    invariant @is_deepened_in(root, entries[..done], at, part_of)
 
     var longer = copy entry.key
     longer.insert(at, part_of(entry.key, entry.value))
-    prove longer.without(at) == entry.key
-    prove entries.count(other => other.key == entry.key) == 1
-    prove root.at(longer) is none
+    prove root.at(longer) is none by {
+      prove longer.without(at) == entry.key
+      prove entries.count(other => other.key == entry.key) == 1
+    }
+
     root.put(longer, entry.value)
   }
 
@@ -220,25 +197,9 @@ pub fn LevelMap.collapsed<K, V, E>(
     @levels.find(name) is some(at) and result.levels == @levels.without(at)
   }
 
-  // A key gets the last of its running totals, of which there's one after each entry. This isn't a
-  // recursive spec function, since that would refuse a `combine` that can overflow.
   claim if succeeds and @levels.find(name) is some(at) {
     every key: List<K> {
-      every totals: List<V?> {
-        is_running = totals.size == @entries().size + 1
-          and totals[0] is none
-          and every i, other in @entries() {
-            if not meets_at(other.key, at, key) {
-              identical(totals[i + 1], totals[i])
-            } else if totals[i] is some(total) {
-              combine(total, other.value) returns next and identical(totals[i + 1], some(next))
-            } else {
-              identical(totals[i + 1], some(other.value))
-            }
-          }
-
-        if is_running { identical(result.at(key), totals[@size()]) }
-      }
+      is_total_after(result.at(key), @size(), @entries(), at, key, combine)
     }
   }
 
@@ -255,21 +216,7 @@ pub fn LevelMap.collapsed<K, V, E>(
   for done, entry in entries {
     invariant root.has_depth(@levels.size - 1)
     invariant every key: List<K> {
-      every totals: List<V?> {
-        is_running = totals.size == entries.size + 1
-          and totals[0] is none
-          and every i, other in entries {
-            if not meets_at(other.key, at, key) {
-              identical(totals[i + 1], totals[i])
-            } else if totals[i] is some(total) {
-              combine(total, other.value) returns next and identical(totals[i + 1], some(next))
-            } else {
-              identical(totals[i + 1], some(other.value))
-            }
-          }
-
-        if is_running { identical(root.at(key), totals[done]) }
-      }
+      is_total_after(root.at(key), done, entries, at, key, combine)
     }
 
     invariant every key: List<K> {
@@ -290,13 +237,4 @@ fn all_but<T: Copy + Owned>(items: [T], at: Size) -> List<T> {
   var rest = copy items
   _ = rest.remove(at)
   rest
-}
-
-// Whether a longer key becomes this one when it loses the part at a position.
-spec fn meets_at<K: Key>(longer: [K], at: Int, key: [K]) -> Bool {
-  0 <= at < longer.size and longer.without(at) == key
-}
-
-pub spec fn count_meeting<K: Key, V>(entries: [Entry<K, V>], at: Int, key: [K]) -> Int {
-  entries.count(entry => meets_at(entry.key, at, key))
 }
