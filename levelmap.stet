@@ -6,6 +6,7 @@ pub module
 part parts/grafting
 part parts/lining_up
 part parts/reporting
+part parts/reporting_proofs
 part parts/reshaping
 part parts/reshaping_specs
 part parts/slicing

@@ -31,27 +31,15 @@ pub fn LevelMap.totals<K, V, S: Copy + Owned, E>(
   check_known(levels, @levels)
   positions = positions_of(levels, @levels)
 
-  var root = Tree<K, S>.new()
   listed = @entries()
   entries = borrowed(listed)
   groups = entries.group_by(entry => pick(entry.key, positions))
-  prove every entry in entries {
-    @fits(entry.key) and pick(entry.key, positions) == parts_at(@levels, entry.key, levels)
-  }
+  proof groups_go_by_name(self, groups, entries, levels, positions)
 
-  prove every key, covered in groups {
-    identical(covered, entries.filter(entry => @has_parts(entry.key, levels, key)))
-  }
-
+  var root = Tree<K, S>.new()
   for key, covered in groups {
     invariant root.has_depth(levels.size)
-    invariant every other: List<K> {
-      if root.at(other) is some(summary) {
-        groups.has(other) and is_summary(summary, groups[other], start, step)
-      } else {
-        _rest.has(other) or not groups.has(other)
-      }
-    }
+    invariant has_summaries(root, groups, other => _rest.has(other), start, step)
 
     root.put(key, summarize(covered, start, step))
   }
