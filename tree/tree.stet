@@ -1,11 +1,11 @@
 // The nested maps behind a LevelMap. A tree knows the parts of a key only by their positions. It
 // knows nothing of the levels' names, or that its keys are all the same size.
 
-part comparing, listing, merging, selecting
+part comparing, listing, listing_specs, merging, selecting
 
 import format { Coded }
 import ../levels { pick }
-import ../ordered/ordered_map { OrderedMap }
+import ../ordered/ordered_map { OrderedMap, Walk }
 
 // A branch and all that's below it. `value` is the entry whose key ends here.
 pub type Tree<K: Key + Copy + Owned, V: Copy + Owned> {
