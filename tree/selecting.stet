@@ -59,34 +59,12 @@ pub fn Tree.cut(edit self, pattern: [K?]) -> Tree<K, V> {
   var slice = Tree<K, V>.new()
   parts = @children.keys()
   for done, part in parts {
-    invariant @has_depth(pattern.size) and slice.has_depth(free_count(pattern))
-    invariant @count + slice.count == old @count
-    invariant @keeps_order_of(old self)
-    invariant every attached, _ in slice.children.unordered { parts[..done].has(attached) }
-    invariant every key: List<K> {
-      is_moved = matches(key, pattern) and parts[..done].has(key[0])
-      identical(@at(key), if is_moved { none } else { (old self).at(key) })
-    }
-
-    invariant every key: List<K> {
-      if matches(key, pattern) {
-        is_moved = parts[..done].has(key[0])
-        identical(
-          slice.at(free_items(key, pattern)),
-          if is_moved { (old self).at(key) } else { none },
-        )
-      }
-    }
+    invariant @count + slice.count == old @count and @keeps_order_of(old self)
+    invariant is_left_by_cuts(self, old self, pattern, parts[..done])
+    invariant is_taken_by_cuts(slice, old self, pattern, parts[..done])
 
     prove not parts[..done].has(part)
-    below = @cut_under(part, pattern[1..])
-    prove every key: List<K> {
-      if matches(key, pattern) and key[0] == part {
-        identical(below.at(free_items(key[1..], pattern[1..])), (old self).at(key))
-      }
-    }
-
-    slice.attach(part, below)
+    slice.attach(part, @cut_under(part, pattern[1..]))
   }
 
   slice
@@ -116,30 +94,3 @@ fn Tree.cut_under(edit self, part: K, pattern: [K?]) -> Tree<K, V> {
 }
 
 fn is_all_free<K>(pattern: [K?]) -> Bool { pattern.all(part => part is none) }
-
-pub spec fn is_slice<K: Key + Copy + Owned, V: Copy + Owned>(
-  slice: Tree<K, V>,
-  whole: Tree<K, V>,
-  pattern: [K?],
-) -> Bool {
-  slice.has_depth(free_count(pattern)) and every key: List<K> {
-    if matches(key, pattern) { identical(slice.at(free_items(key, pattern)), whole.at(key)) }
-  }
-}
-
-pub spec fn matches<K: Key>(key: [K], pattern: [K?]) -> Bool {
-  key.size == pattern.size and every i, part in pattern { part is none or part == key[i] }
-}
-
-pub spec fn free_count<K>(pattern: [K?]) -> Int { pattern.count(part => part is none) }
-
-// The items that are at the pattern's free levels.
-pub spec fn free_items<T: Exact, K>(items: [T], pattern: [K?]) -> [T] {
-  require items.size == pattern.size
-  claim result.size == free_count(pattern)
-  claim if pattern.all(part => part is none) { identical(result, items) }
-
-  if pattern.is_empty() { return [] }
-  rest = free_items(items[1..], pattern[1..])
-  if pattern[0] is none { [items[0]] + rest } else { rest }
-}
