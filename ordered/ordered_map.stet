@@ -1,5 +1,9 @@
 // A hash map whose keys stay in the order that they were added, whichever are removed. A removal
 // takes constant time on average, and the map's room stays in line with what it holds.
+//
+// It's a plain Map, which holds the entries, and an Order, which knows what order they came in. A
+// Map keeps its entries in a list, and fills the place of one that's removed with the last. So an
+// entry has a *position* in that list and a *slot* in the order, as order.stet shows.
 import ./order { Order }
 
 // `unordered` is for claims to read. Its own order changes with each removal, so code uses `walk`.
@@ -7,7 +11,7 @@ pub type OrderedMap<K: Key + Copy + Owned, V: Copy + Owned> {
   pub readonly unordered: Map<K, V>,
   order: Order,
 }
-  claim @order.filled() <= @unordered.size
+  claim @order.recorded() <= @unordered.size
 
 OrderedMap is Equal
 
@@ -24,9 +28,9 @@ pub fn OrderedMap.has(self, key: K) -> Bool { @unordered.has(key) }
 
 pub fn OrderedMap.get(self, key: K) -> edit V? { @unordered.get(key) }
 
-pub fn OrderedMap.key_at(self, at: Size) -> read K { @unordered.key_at(at) }
+pub fn OrderedMap.key_at(self, position: Size) -> read K { @unordered.key_at(position) }
 
-pub fn OrderedMap.value_at(self, at: Size) -> edit V { @unordered.value_at(at) }
+pub fn OrderedMap.value_at(self, position: Size) -> edit V { @unordered.value_at(position) }
 
 pub fn OrderedMap.get_or_insert(edit self, key: K, take value: V) -> edit V {
   @unordered.get_or_insert(key, value)
@@ -41,8 +45,8 @@ pub fn OrderedMap.remove(edit self, key: K) {
     }
   }
 
-  at = @unordered.position(key) else return
-  @order.swap_remove(at, @unordered.size)
+  position = @unordered.position(key) else return
+  @order.swap_remove(position, @unordered.size)
   _ = @unordered.swap_remove(key)
 
   // A copy of a Map gets a table as large as the original's, so the original has to shrink.
@@ -56,33 +60,34 @@ pub fn OrderedMap.keys(self) -> List<K> {
   claim result.all_distinct(key => key) and every key: K { result.has(key) == @has(key) }
 
   var keys = List<K>()
-  for at in @walk() {
+  for position in @walk() {
     invariant every key: K { keys.has(key) == (@has(key) and not _rest.has(key)) }
 
-    keys.push(@key_at(at))
+    keys.push(@key_at(position))
   }
 
   keys
 }
 
-// Moves the keys and values out, in order.
+// Moves the keys and values out, in order. A walk only borrows the map, so it would have to copy
+// each value, and a value may be a whole branch. This removes the first entry until there are none.
 pub fn OrderedMap.into_list(take self) -> List<(K, V)> {
   claim result.all_distinct(pair => pair.0)
   claim every (key, value) in result { identical((old self).get(key), some(value)) }
   claim every key: K { not (old self).has(key) or result.any(pair => pair.0 == key) }
 
   var order = take @order, left = @unordered.into_list()
-  if order.filled() == 0 { return left }
+  if order.recorded() == 0 { return left }
 
   spec all = left
   var pairs = List<(K, V)>()
   pairs.reserve(left.size)
   while not left.is_empty() {
-    invariant order.filled() <= left.size and is_permutation(pairs + left, all)
+    invariant order.recorded() <= left.size and is_permutation(pairs + left, all)
 
-    (at, _) = order.first_from(order.start())
-    order.swap_remove(at, left.size)
-    pairs.push(left.swap_remove(at))
+    (position, _) = order.first_from(order.start())
+    order.swap_remove(position, left.size)
+    pairs.push(left.swap_remove(position))
   }
 
   pairs
@@ -118,18 +123,18 @@ pub Walk<K, V> is Iterator {
 
     claim result is none or old @next_slot < @next_slot <= @end
     claim identical(@map, before.map)
-    claim if result is some(at) {
-      at < @map.unordered.size and before.has(@map.key_at(at)) and every other: K {
-        @has(other) == (before.has(other) and other != @map.key_at(at))
-          and @has(other) == @map.comes_before(@map.key_at(at), other)
+    claim if result is some(position) {
+      position < @map.unordered.size and before.has(@map.key_at(position)) and every other: K {
+        @has(other) == (before.has(other) and other != @map.key_at(position))
+          and @has(other) == @map.comes_before(@map.key_at(position), other)
       }
     } else {
       every key: K { not before.has(key) and not @has(key) }
     }
 
-    (at, slot) = @map.order.first_from(@next_slot)
+    (position, slot) = @map.order.first_from(@next_slot)
     if slot >= @end { return none }
     @next_slot = slot + 1
-    at
+    position
   }
 }
