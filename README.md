@@ -66,9 +66,38 @@ A *selection*, such as `[("product", "tea")]`, fixes the part at any of the leve
 **Warning: `second.graft(york, first.cut(york))` can lose entries.** The cut has already happened by the time that the graft is refused, so its entries are then in neither map. The same goes for a `graft_with` that fails. Within one map, use `move`. Between two, graft a copy, and only cut once that has succeeded:
 
 ```stet
-york: List<(Text, Text)> = [("store", "york")]
-second.graft(york, first.slice(york))  // If this is refused, both maps are as they were.
-_ = first.cut(york)
+import local/levelmap { Collisions, LevelMap }
+
+type Stock = LevelMap<Text, Int>
+
+fn take_york(edit first: Stock, edit second: Stock) {
+  york: List<(Text, Text)> = [("store", "york")]
+  second.graft(york, first.slice(york))  // If this is refused, both maps are as they were.
+  _ = first.cut(york)
+}
+
+fn main() {
+  var first = Stock.new(["store", "product"]), second = Stock.new(["store", "product"])
+  first.put(["york", "tea"], 7)
+  first.put(["york", "jam"], 2)
+  second.put(["york", "tea"], 5)
+
+  // Both maps have tea in york, so nothing is taken.
+  take_york(edit first, edit second) catch Collisions { keys } {
+    Console.print("{keys}")  // [["york", "tea"]]
+  }
+
+  Console.print("{lines(first)} {lines(second)}")  // ["york tea 7", "york jam 2"] ["york tea 5"]
+
+  // Once the second map's tea is out of the way, everything is taken.
+  second.move([("product", "tea")], [("product", "milk")])
+  take_york(edit first, edit second)
+  Console.print("{lines(first)} {lines(second)}")  // [] ["york milk 5", "york tea 7", "york jam 2"]
+}
+
+fn lines(stock: Stock) -> List<Text> {
+  stock.entries().map(entry => "{entry.key.join(" ")} {entry.value}")
+}
 ```
 
 | Levels | |

@@ -1,0 +1,1 @@
+entries would be overwritten at [["york"]]
