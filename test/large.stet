@@ -1,12 +1,11 @@
 // Times each kind of call on a map of a million entries, and checks what it returns.
 import levelmap { Collisions, Heading, LevelMap }
+import ./answers { WrongAnswer, confirm }
 
 // The number of parts at each of the three levels.
 const side = 100
 
 type Sales = LevelMap<Text, Int>
-
-data WrongAnswer { call: Text }
 
 fn main() {
   names = List.filled_by(side, n => "name {n}")
@@ -163,6 +162,6 @@ fn each_key<E>(names: [Text], visit: fn([Text]) fails E) fails E {
 
 fn time<E>(call: Str, is_right: fn() -> Bool fails E) fails WrongAnswer | E {
   start = Clock.monotonic()
-  if not is_right() { fail WrongAnswer { call } }
+  confirm(call, is_right())
   Console.print("{call}: {(Clock.monotonic() - start).ms()} ms")
 }

@@ -2,40 +2,37 @@
 import levelmap { Heading, LevelMap, Sibling }
 import random
 import unix { Process }
+import ./answers { WrongAnswer, confirm }
 
 type Sales = LevelMap<Int, Int>
 
-data WrongAnswer { job: Text }
 data TooMuchMemory { job: Text, megabytes: Int }
 
 const most_parts = 100_000
 
 fn main() {
-  measure("graft slices of a store that was large", 100, () => {
-    var sales = one_large_store()
-    for product in 10..most_parts { sales.remove([0, product]) }
-    for store in 1..=1000 { sales.graft([("store", store)], sales.slice([("store", 0)])) }
-    sales.size() == 10_010
-  })
-
-  measure("graft slices of a store whose products were cut", 100, () => {
-    var sales = one_large_store()
-    for product in 10..most_parts { _ = sales.cut([("product", product)]) }
-    for store in 1..=1000 { sales.graft([("store", store)], sales.slice([("store", 0)])) }
-    sales.size() == 10_010
-  })
-
+  measure_grafts(:oldest_first)
+  measure_grafts(:by_cuts)
   for level in ["store", "product"] {
     for way in Shrinking.all { measure_copies(level, way) }
   }
 
   measure_top_stores()
   for placing in Placing.all {
-    for ranking in Ranking.all { measure_limits(placing, ranking) }
+    for preference in Preference.all { measure_limits(placing, preference) }
   }
 }
 
 type Shrinking = oldest_first | newest_first | at_random | two_out_one_in | by_cuts | by_moves
+
+// A store that once had many products is grafted onto a thousand others.
+fn measure_grafts(way: Shrinking) {
+  measure("graft slices of a store whose products shrank {way}", 100, () => {
+    var sales = shrunk("product", way)
+    for store in 1..=1000 { sales.graft([("store", store)], sales.slice([("store", 0)])) }
+    sales.size() == 10_010
+  })
+}
 
 // However a level came down to ten parts, every kind of copy is as small as ten entries.
 fn measure_copies(level: Str, way: Shrinking) {
@@ -92,12 +89,6 @@ fn other_than(level: Str) -> Text {
   if level == "store" { "product" } else { "store" }
 }
 
-fn one_large_store() -> Sales {
-  var sales = Sales.new(["store", "product"])
-  for product in 0..most_parts { sales.put([0, product], 1) }
-  sales
-}
-
 // A summary that takes 8 KB: how many times each value from 0 to 999 came.
 type Counts = List<Int>
 
@@ -139,10 +130,10 @@ fn measure_top_stores() {
 }
 
 type Placing = outer_rows | inner_rows | columns | listed_columns
-type Ranking = tied | earliest_wins | latest_wins
+type Preference = tied | earliest_wins | latest_wins
 
 // Wherever a limit is, and whichever siblings it keeps, those that it leaves out aren't held.
-fn measure_limits(placing: Placing, ranking: Ranking) {
+fn measure_limits(placing: Placing, preference: Preference) {
   var sales = Sales.new(["region", "store"])
   stores = List.filled_by(40_000, n => Int(n))
   for store in stores { sales.put([0, store], store % 1000) }
@@ -153,7 +144,7 @@ fn measure_limits(placing: Placing, ranking: Ranking) {
     :columns | :listed_columns => ["region"]
   }
 
-  measure("limit the {placing}, where the order is {ranking}", 200, () => {
+  measure("limit the {placing}, where the order is {preference}", 200, () => {
     [0, 1, 500].all(limit => {
       report = sales.report(
         down,
@@ -161,7 +152,7 @@ fn measure_limits(placing: Placing, ranking: Ranking) {
         count_value,
         across: if placing is :columns | :listed_columns { "store" } else { none },
         limits: [("store", limit)],
-        order: (_, a, b) => match ranking {
+        order: (_, a, b) => match preference {
           :tied => false
           :earliest_wins => a.part < b.part
           :latest_wins => a.part > b.part
@@ -177,7 +168,7 @@ fn measure_limits(placing: Placing, ranking: Ranking) {
 // The peak never falls, so the jobs with lower limits have to come first.
 fn measure<E>(job: Str, limit_megabytes: Int, is_right: fn() -> Bool fails E)
     fails WrongAnswer | TooMuchMemory | E {
-  if not is_right() { fail WrongAnswer { job } }
+  confirm(job, is_right())
   :ok(_, _, peak) = Process.resource_usage() else panic("the peak memory can't be read")
   megabytes = peak / 1_000_000
   if megabytes >= limit_megabytes { fail TooMuchMemory { job, megabytes } }

@@ -2,11 +2,10 @@
 // `stet prove` then proves the package's claims for these too. A claim that only held for functions
 // that never panic would pass everywhere else, and slow down the proofs of a program like this one.
 import levelmap { Collisions, LevelMap }
+import ./answers { WrongAnswer, confirm }
 
 type Part = year(Int) | name(Text)
 type Marks = LevelMap<Part, List<Int>>
-
-data WrongAnswer { call: Text }
 
 fn main() {
   var marks = Marks.new(["year", "pupil"])
@@ -44,12 +43,8 @@ fn main() {
   confirm("listed columns", listed.columns == [:part(:year(2025)), :part(:year(2026))])
 
   marks.move([("year", :year(2026))], [("year", :year(2027))]) catch Collisions { .. } {
-    fail WrongAnswer { call: "move" }
+    fail WrongAnswer { job: "move" }
   }
 
   confirm("move", marks.count([:year(2027)]) == 2 and marks.size() == 2)
-}
-
-fn confirm(call: Str, is_right: Bool) {
-  if not is_right { fail WrongAnswer { call } }
 }
