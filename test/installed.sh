@@ -3,7 +3,7 @@
 # other tests can't show that, since results and failures print and encode by their parts only until
 # the package is installed.
 #
-# Each NAME.stet in test/installed/ that has a NAME.expected has to print just that. Each example in
+# Each NAME.stet in installed/ that has a NAME.expected has to print just that. Each example in
 # README.md has to print what the comments after its `Console.print` calls say.
 #
 # To run only some, name them from the package's top, as in `test/installed.sh printing readme_1`.
@@ -12,7 +12,7 @@ set -eu
 package=$PWD
 project=$(mktemp -d)
 trap 'rm -rf "$project"' EXIT
-cp "$package"/test/installed/* "$project"
+cp "$package"/installed/* "$project"
 cd "$project"
 
 awk '/^```/ { file = /stet/ ? "readme_" ++examples ".stet" : ""; next } file { print > file }' \
