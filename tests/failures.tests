@@ -1,5 +1,5 @@
 // Passes in functions that fail partway through a call. The call has to stop there, pass the
-// failure on, and leave the map as it was.
+// failure on and, unless it's an update, leave the map as it was.
 import ./drawn { Slice, Subject, free_in, slices_for }
 import ./model { Model }
 
@@ -81,4 +81,14 @@ pub fn fail_in_graft(
   })
 
   expect map.entries() == before
+}
+
+// A new entry isn't added, but what was done to an existing value stays.
+pub fn fail_in_update(edit map: Subject, edit model: Model, key: [Int], fresh: Str) {
+  expect map.update(key, "new", value => {
+    value.add(fresh)
+    fail Stopped {}
+  }) fails Stopped {}
+
+  if model.get(key) is some(value) { _ = model.put(key, "{value}{fresh}") }
 }
