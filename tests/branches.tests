@@ -1,4 +1,4 @@
-import levelmap { Entry, LevelMap, WrongKeySize }
+import levelmap { LevelMap, WrongKeySize }
 import ./samples { sample_sales }
 
 test "each branch counts the entries below it" {
@@ -20,28 +20,6 @@ test "a branch vanishes with its last entry" {
   sales.remove(["south", "bath", "jam"])
   sales.remove(["north", "york", "tea"])
   expect sales.children([]) == [("north", 2)] and sales.children(["north"]) == [("leeds", 2)]
-}
-
-test "entries come a branch at a time, in the order that the branches were added" {
-  var grid = LevelMap<Int, Text>.new(["row", "column"])
-  grid.put([2, 1], "a")
-  grid.put([1, 1], "b")
-  grid.put([2, 0], "c")
-  expect grid.entries().map(entry => entry.key) == [[2, 1], [2, 0], [1, 1]]
-
-  var visited = List<Entry<Int, Text>>()
-  grid.each((key, value) => visited.push(Entry { key, value }))
-  expect visited == grid.entries()
-}
-
-test "when a branch vanishes, its siblings keep their order" {
-  var row = LevelMap<Int, Int>.new(["column"])
-  for column in 1..=5 { row.put([column], 0) }
-  row.remove([1])
-  _ = row.cut([("column", 2)])
-  row.put([4], 1)
-  expect row.children([]) == [(3, 1), (4, 1), (5, 1)]
-  expect row.entries().map(entry => entry.key) == [[3], [4], [5]]
 }
 
 data Found { store: Text }

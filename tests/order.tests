@@ -1,8 +1,31 @@
-import levelmap { Collisions, LevelMap }
+// The order of siblings, and of everything that follows from it.
+import levelmap { Collisions, Entry, LevelMap }
 import ./samples { add, lines, store_sales }
 
 fn parts_under(sales: LevelMap<Text, Int>, prefix: [Text]) -> List<Text> {
   sales.children(prefix).map(child => child.0)
+}
+
+test "entries come a branch at a time, in the order that the branches were added" {
+  var grid = LevelMap<Int, Text>.new(["row", "column"])
+  grid.put([2, 1], "a")
+  grid.put([1, 1], "b")
+  grid.put([2, 0], "c")
+  expect grid.entries().map(entry => entry.key) == [[2, 1], [2, 0], [1, 1]]
+
+  var visited = List<Entry<Int, Text>>()
+  grid.each((key, value) => visited.push(Entry { key, value }))
+  expect visited == grid.entries()
+}
+
+test "when a branch vanishes, its siblings keep their order" {
+  var row = LevelMap<Int, Int>.new(["column"])
+  for column in 1..=5 { row.put([column], 0) }
+  row.remove([1])
+  _ = row.cut([("column", 2)])
+  row.put([4], 1)
+  expect row.children([]) == [(3, 1), (4, 1), (5, 1)]
+  expect row.entries().map(entry => entry.key) == [[3], [4], [5]]
 }
 
 test "dropping the oldest month leaves the latest figure" {
