@@ -1,8 +1,8 @@
 import levelmap { Collisions, LevelMap, WrongKeySize }
-import ./samples { lines, sample_sales }
+import ./samples { entry_lines, product_sales }
 
 test "an entry can be read, replaced and removed" {
-  var sales = sample_sales()
+  var sales = product_sales()
   expect sales.size() == 4 and sales.get(["north", "york", "tea"]) == 7
   expect sales.put(["north", "york", "tea"], 8) == 7 and sales.size() == 4
   expect sales.remove(["north", "york", "tea"]) == 8 and sales.size() == 3
@@ -11,7 +11,7 @@ test "an entry can be read, replaced and removed" {
 }
 
 test "a key needs one part for each level" {
-  var sales = sample_sales()
+  var sales = product_sales()
   key = List.filled(each(0, 2, 4), Text("north"))
   refusal = WrongKeySize { parts: key.size, levels: 3 }
   expect sales.get(key) fails refusal
@@ -19,7 +19,7 @@ test "a key needs one part for each level" {
   expect sales.put(key, 1) fails refusal
   expect sales.remove(key) fails refusal
   expect sales.update(key, 0, sold => sold += 1) fails refusal
-  expect sales.size() == 4 and sales == sample_sales()
+  expect sales.size() == 4 and sales == product_sales()
 }
 
 test "two levels can't share a name" {
@@ -36,7 +36,7 @@ test "a map with no levels holds one value at most" {
 }
 
 test "update changes a value in place, or starts a new one" {
-  var sales = sample_sales()
+  var sales = product_sales()
   sales.update(["north", "york", "tea"], 0, sold => sold += 3)
   sales.update(["west", "truro", "tea"], 0, sold => sold += 3)
   expect sales.get(["north", "york", "tea"]) == 10 and sales.get(["west", "truro", "tea"]) == 3
@@ -46,29 +46,29 @@ test "update changes a value in place, or starts a new one" {
 data Closed {}
 
 test "an update that fails leaves no empty branch behind" {
-  var sales = sample_sales()
+  var sales = product_sales()
   expect sales.update(["west", "truro", "tea"], 0, _ => fail Closed {}) fails Closed {}
-  expect sales == sample_sales()
+  expect sales == product_sales()
 }
 
 test "an update that fails keeps an existing entry in its place, with what was done to it" {
-  var sales = sample_sales()
+  var sales = product_sales()
   expect sales.update(["north", "leeds", "tea"], 0, sold => {
     sold += 1
     fail Closed {}
   }) fails Closed {}
 
-  expect lines(sales)
+  expect entry_lines(sales)
     == ["north/leeds/tea 6", "north/leeds/jam 2", "north/york/tea 7", "south/bath/jam 4"]
 }
 
 test "filter drops the branches that it empties" {
-  tea = sample_sales().filter((key, _) => key[2] == "tea")
+  tea = product_sales().filter((key, _) => key[2] == "tea")
   expect tea.children([]) == [("north", 2)]
 }
 
 test "map keeps every key, even where the new value is an empty optional" {
-  large = sample_sales().map((_, sold) => if sold >= 5 { some("{sold}") } else { none })
+  large = product_sales().map((_, sold) => if sold >= 5 { some("{sold}") } else { none })
   expect large.size() == 4 and large.has(["south", "bath", "jam"])
   expect large.entries().filter_map(entry => entry.value) == ["5", "7"]
 }

@@ -1,5 +1,5 @@
 import levelmap { LevelMap }
-import ./samples { lines, sample_sales }
+import ./samples { entry_lines, product_sales }
 
 // Its levels are in the opposite order to those of the sales. The south has no price for jam.
 fn sample_prices() -> LevelMap<Text, Text> {
@@ -11,9 +11,9 @@ fn sample_prices() -> LevelMap<Text, Text> {
 }
 
 test "each entry meets the shallow entry that agrees with it by level name" {
-  priced = sample_sales().line_up(sample_prices(), (sold, price) => "{sold} at {price else "?"}")
-  expect priced.levels == sample_sales().levels
-  expect lines(priced) == [
+  priced = product_sales().line_up(sample_prices(), (sold, price) => "{sold} at {price else "?"}")
+  expect priced.levels == product_sales().levels
+  expect entry_lines(priced) == [
     "north/leeds/tea 5 at 3.00",
     "north/leeds/jam 2 at 2.00",
     "north/york/tea 7 at 3.00",
@@ -24,28 +24,28 @@ test "each entry meets the shallow entry that agrees with it by level name" {
 data NoPrice {}
 
 test "the caller can treat a missing partner as a failure" {
-  expect sample_sales()
+  expect product_sales()
     .line_up(sample_prices(), (_, price) => copy (price else fail NoPrice {})) fails NoPrice {}
 }
 
 test "the shallow entries that have no partner can be listed" {
-  expect lines(sample_prices().unmatched_in(sample_sales())) == ["tea/south 3.50"]
+  expect entry_lines(sample_prices().unmatched_in(product_sales())) == ["tea/south 3.50"]
 }
 
 test "the deeper map has to have every level of the shallow one" {
-  expect sample_prices().line_up(sample_sales(), (_, _) => 0) fails :unknown("store")
-  expect sample_sales().unmatched_in(sample_prices()) fails :unknown("store")
+  expect sample_prices().line_up(product_sales(), (_, _) => 0) fails :unknown("store")
+  expect product_sales().unmatched_in(sample_prices()) fails :unknown("store")
 }
 
 test "the levels are checked even if a map is empty" {
   prices = if each(true, false) { sample_prices() } else { sample_prices().filter((_, _) => false) }
-  sales = if each(true, false) { sample_sales() } else { sample_sales().filter((_, _) => false) }
+  sales = if each(true, false) { product_sales() } else { product_sales().filter((_, _) => false) }
   expect prices.line_up(sales, (_, _) => 0) fails :unknown("store")
   expect sales.unmatched_in(prices) fails :unknown("store")
 }
 
 test "a map can be lined up against its own totals" {
-  sales = sample_sales()
+  sales = product_sales()
   totals = sales.collapsed("product", (a, b) => a + b)
   expect sales.line_up(totals, (_, total) => total else 0).get(["north", "leeds", "jam"]) == 7
 }

@@ -1,6 +1,6 @@
 // What a refusal says when a caller prints it, or lets it reach the log.
 import levelmap { LevelMap }
-import ./samples { add, sample_sales }
+import ./samples { add, product_sales }
 
 fn message_of<E: Shown>(call: fn() fails E) -> Text? {
   call() catch e { return "{e}" }
@@ -8,7 +8,7 @@ fn message_of<E: Shown>(call: fn() fails E) -> Text? {
 }
 
 test "a refused graft's message lists the collisions" {
-  var sales = sample_sales()
+  var sales = product_sales()
   leeds = sales.slice([("store", "leeds")])
   expect message_of(() => sales.graft([("store", "york")], leeds))
     == `entries would be overwritten at [["north", "york", "tea"]]`
@@ -33,7 +33,7 @@ test "a message lists up to ten collisions, and then says how many there are" {
 }
 
 test "each call that takes a level's name says which one it doesn't know" {
-  var sales = sample_sales()
+  var sales = product_sales()
   shops = LevelMap<Text, Int>.new(["shop"])
   shop: List<(Text, Text)> = [("shop", "leeds")]
   unknown = "there's no level called shop"
@@ -55,7 +55,7 @@ test "each call that takes a level's name says which one it doesn't know" {
 }
 
 test "the other refusals say what was wrong" {
-  sales = sample_sales()
+  sales = product_sales()
   expect message_of(() => _ = LevelMap<Int, Int>.new(["day", "day"]))
     == "the level day is named twice"
   expect message_of(() => _ = sales.reordered(["region", "product"]))
@@ -65,7 +65,7 @@ test "the other refusals say what was wrong" {
 }
 
 test "a move whose source leaves out a level says so, as it does of its target" {
-  var sales = sample_sales()
+  var sales = product_sales()
   store: List<(Text, Text)> = [("store", "york")]
   both: List<(Text, Text)> = [("region", "south"), ("store", "bath")]
   expect message_of(() => sales.move(both, store)) == "the level region is left out"

@@ -1,6 +1,6 @@
 // The order of siblings, and of everything that follows from it.
 import levelmap { Collisions, Entry, LevelMap }
-import ./samples { add, lines, store_sales }
+import ./samples { add, entry_lines, store_month_sales }
 
 fn parts_under(sales: LevelMap<Text, Int>, prefix: [Text]) -> List<Text> {
   sales.children(prefix).map(child => child.0)
@@ -29,20 +29,21 @@ test "when a branch vanishes, its siblings keep their order" {
 }
 
 test "dropping the oldest month leaves the latest figure" {
-  var sales = store_sales()
+  var sales = store_month_sales()
   sales.remove(["leeds", "jan"])
   expect parts_under(sales, ["leeds"]) == ["feb", "mar"]
-  expect lines(sales.collapsed("month", (_, later) => later))
+  expect entry_lines(sales.collapsed("month", (_, later) => later))
     == ["leeds 9", "york 7", "hull 8", "bath 6"]
   expect sales.slice([("store", "leeds")]).report([], 0, add, across: "month").columns
     == [:part("feb"), :part("mar")]
 }
 
 test "a cut keeps the order on both sides, and what's grafted back goes last" {
-  var sales = store_sales()
+  var sales = store_month_sales()
   january = sales.cut([("month", "jan")])
-  expect lines(january) == ["leeds 5", "york 7", "hull 1"]
-  expect lines(sales) == ["leeds/feb 3", "leeds/mar 9", "hull/feb 8", "bath/feb 4", "bath/mar 6"]
+  expect entry_lines(january) == ["leeds 5", "york 7", "hull 1"]
+  expect entry_lines(sales)
+    == ["leeds/feb 3", "leeds/mar 9", "hull/feb 8", "bath/feb 4", "bath/mar 6"]
 
   sales.graft([("month", "jan")], january)
   expect parts_under(sales, []) == ["leeds", "hull", "bath", "york"]
@@ -50,7 +51,7 @@ test "a cut keeps the order on both sides, and what's grafted back goes last" {
 }
 
 test "a part that comes back or arrives by a move goes last, and a replaced one stays" {
-  var sales = store_sales()
+  var sales = store_month_sales()
   sales.remove(["york", "jan"])
   expect parts_under(sales, []) == ["leeds", "hull", "bath"]
 
@@ -64,14 +65,14 @@ test "a part that comes back or arrives by a move goes last, and a replaced one 
 }
 
 test "a branch keeps its place when a move only changes what's under it" {
-  var sales = store_sales()
+  var sales = store_month_sales()
   sales.move([("month", "jan")], [("month", "apr")])
   expect parts_under(sales, []) == ["leeds", "york", "hull", "bath"]
   expect parts_under(sales, ["leeds"]) == ["feb", "mar", "apr"]
 }
 
 test "a graft meets its slice's entries in their order" {
-  var sales = store_sales(), more = store_sales()
+  var sales = store_month_sales(), more = store_month_sales()
   more.remove(["leeds", "jan"])
   more.remove(["york", "jan"])
   keys = more.entries().map(entry => entry.key)
@@ -87,23 +88,23 @@ test "a graft meets its slice's entries in their order" {
 }
 
 test "swapped levels and totals follow the order of the entries that are left" {
-  var sales = store_sales()
+  var sales = store_month_sales()
   sales.remove(["york", "jan"])
   sales.remove(["leeds", "jan"])
-  expect lines(sales.swapped("store", "month"))
+  expect entry_lines(sales.swapped("store", "month"))
     == ["feb/leeds 3", "feb/hull 8", "feb/bath 4", "mar/leeds 9", "mar/bath 6", "jan/hull 1"]
-  expect lines(sales.totals(["month"], 0, add)) == ["feb 15", "mar 15", "jan 1"]
+  expect entry_lines(sales.totals(["month"], 0, add)) == ["feb 15", "mar 15", "jan 1"]
 }
 
 test "a collapse combines values in the order of the entries that are left" {
-  var sales = store_sales()
+  var sales = store_month_sales()
   sales.remove(["leeds", "jan"])
-  expect lines(sales.collapsed("store", (so_far, next) => 10 * so_far + next))
+  expect entry_lines(sales.collapsed("store", (so_far, next) => 10 * so_far + next))
     == ["feb 384", "mar 96", "jan 71"]
 }
 
 test "a store that vanishes and comes back loses a tie in a report" {
-  var sales = store_sales()
+  var sales = store_month_sales()
   for month in ["jan", "feb", "mar"] { sales.remove(["leeds", month]) }
   sales.put(["leeds", "jan"], 9)
   sales.put(["leeds", "feb"], 1)
@@ -119,7 +120,7 @@ test "a store that vanishes and comes back loses a tie in a report" {
 }
 
 test "a copy and its original each keep their own order" {
-  var original = store_sales(), copied = copy original
+  var original = store_month_sales(), copied = copy original
   copied.remove(["york", "jan"])
   original.remove(["hull", "jan"])
   original.remove(["hull", "feb"])
@@ -129,7 +130,7 @@ test "a copy and its original each keep their own order" {
 }
 
 test "what moves into a branch goes after what was there" {
-  var sales = store_sales()
+  var sales = store_month_sales()
   sales.move([("store", "york")], [("store", "bath")])
   expect parts_under(sales, []) == ["leeds", "hull", "bath"]
   expect parts_under(sales, ["bath"]) == ["feb", "mar", "jan"]

@@ -1,10 +1,10 @@
 import levelmap { Heading, LevelMap, Report, Sibling }
 import ./failures { Stopped }
-import ./samples { add, monthly_sales, no_monthly_sales }
+import ./samples { add, no_region_month_sales, region_month_sales }
 
 // The rows, each written like "north/leeds (2, 8)" and then its cells. A star stands for the
 // others.
-fn lines<S: Shown>(report: Report<Text, S>) -> List<Text> {
+fn row_lines<S: Shown>(report: Report<Text, S>) -> List<Text> {
   report.rows.map(row => {
     title = if row.parts.is_empty() { "total" } else { row.parts.map(label).join("/") }
     cells = row.cells.map(cell => " | {label(cell.column)} ({cell.count}, {cell.summary})")
@@ -24,49 +24,49 @@ fn largest_first(_level: Str, a: Sibling<Text, Int>, b: Sibling<Text, Int>) -> B
 }
 
 test "the grand total comes first, and each row is followed by those beneath it" {
-  report = monthly_sales().report(["region", "store"], 0, add)
+  report = region_month_sales().report(["region", "store"], 0, add)
   expect report.columns == []
-  expect lines(report) == [
+  expect row_lines(report) == [
     "total (8, 60)", "north (5, 24)", "north/leeds (2, 8)", "north/york (1, 7)",
     "north/hull (2, 9)", "south (2, 34)", "south/bath (2, 34)", "west (1, 2)", "west/truro (1, 2)",
   ]
 
   // With nothing left over, there's no others row.
-  expect monthly_sales().report(["region", "store"], 0, add, limits: [("store", 3)]) == report
+  expect region_month_sales().report(["region", "store"], 0, add, limits: [("store", 3)]) == report
 }
 
 test "a limit keeps the first siblings under each row, and the rest become one row" {
-  report = monthly_sales().report(
+  report = region_month_sales().report(
     ["region", "store"],
     0,
     add,
     limits: [("store", 1), ("region", 2)],
     order: largest_first,
   )
-  expect lines(report) == [
+  expect row_lines(report) == [
     "total (8, 60)", "south (2, 34)", "south/bath (2, 34)", "north (5, 24)", "north/hull (2, 9)",
     "north/* (3, 15)", "* (1, 2)",
   ]
 }
 
 test "ties keep the first order, and the others are summarized in the map's order" {
-  report = monthly_sales().report(
+  report = region_month_sales().report(
     ["store"],
     List<Int>(),
     (list, _, sold) => list + [sold],
     limits: [("store", 1)],
     order: (_, a, b) => a.count > b.count,
   )
-  expect lines(report)
+  expect row_lines(report)
     == ["total (8, [5, 3, 7, 8, 1, 4, 30, 2])", "leeds (2, [5, 3])", "* (6, [7, 8, 1, 4, 30, 2])"]
 }
 
 test "each level can have an order of its own" {
-  report = monthly_sales().report(["month", "region"], 0, add, order: (level, a, b) => {
+  report = region_month_sales().report(["month", "region"], 0, add, order: (level, a, b) => {
     if level == "month" { a.part > b.part } else { a.summary < b.summary }
   })
 
-  expect lines(report) == [
+  expect row_lines(report) == [
     "total (8, 60)", "mar (2, 31)", "mar/north (1, 1)", "mar/south (1, 30)", "jan (3, 16)",
     "jan/south (1, 4)", "jan/north (2, 12)", "feb (3, 13)", "feb/west (1, 2)", "feb/north (2, 11)",
   ]
@@ -89,29 +89,29 @@ test "a limit keeps the largest, if the order puts a NaN last" {
 }
 
 test "a limit of 0 leaves only the others" {
-  report = monthly_sales().report(["region", "store"], 0, add, limits: [("region", 0)])
-  expect lines(report) == ["total (8, 60)", "* (8, 60)"]
+  report = region_month_sales().report(["region", "store"], 0, add, limits: [("region", 0)])
+  expect row_lines(report) == ["total (8, 60)", "* (8, 60)"]
 }
 
 test "a part that's called others is an ordinary one" {
-  var sales = no_monthly_sales()
+  var sales = no_region_month_sales()
   sales.put(["others", "bath", "jan"], 4)
   sales.put(["west", "truro", "feb"], 2)
-  expect lines(sales.report(["region", "store"], 0, add, limits: [("region", 1)]))
+  expect row_lines(sales.report(["region", "store"], 0, add, limits: [("region", 1)]))
     == ["total (2, 6)", "others (1, 4)", "others/bath (1, 4)", "* (1, 2)"]
 }
 
 test "a report by no levels, or of an empty map, has just the grand total" {
-  expect lines(monthly_sales().report([], 0, add)) == ["total (8, 60)"]
-  expect lines(no_monthly_sales().report(["region"], 9, add, limits: [("region", 0)]))
+  expect row_lines(region_month_sales().report([], 0, add)) == ["total (8, 60)"]
+  expect row_lines(no_region_month_sales().report(["region"], 9, add, limits: [("region", 0)]))
     == ["total (0, 9)"]
 }
 
 test "a limit on the level across makes an others column" {
-  report = monthly_sales()
+  report = region_month_sales()
     .report(["region"], 0, add, across: "month", limits: [("month", 1)], order: largest_first)
   expect report.columns == [:part("mar"), :others]
-  expect lines(report) == [
+  expect row_lines(report) == [
     "total (8, 60) | mar (2, 31) | * (6, 29)",
     "south (2, 34) | mar (1, 30) | * (1, 4)",
     "north (5, 24) | mar (1, 1) | * (4, 23)",
@@ -120,8 +120,8 @@ test "a limit on the level across makes an others column" {
 }
 
 test "an others row has cells too" {
-  report = monthly_sales().report(["region"], 0, add, across: "month", limits: [("region", 1)])
-  expect lines(report) == [
+  report = region_month_sales().report(["region"], 0, add, across: "month", limits: [("region", 1)])
+  expect row_lines(report) == [
     "total (8, 60) | jan (3, 16) | feb (3, 13) | mar (2, 31)",
     "north (5, 24) | jan (2, 12) | feb (2, 11) | mar (1, 1)",
     "* (3, 36) | jan (1, 4) | feb (1, 2) | mar (1, 30)",
@@ -130,14 +130,14 @@ test "an others row has cells too" {
 
 test "an empty map has no columns" {
   limits: List<(Text, Size)> = if each(false, true) { [("month", 0)] } else { [] }
-  report = no_monthly_sales().report(["region"], 0, add, across: "month", limits: limits)
-  expect report.columns == [] and lines(report) == ["total (0, 0)"]
+  report = no_region_month_sales().report(["region"], 0, add, across: "month", limits: limits)
+  expect report.columns == [] and row_lines(report) == ["total (0, 0)"]
 }
 
 test "listed parts are the columns, and one with no entries has no cell" {
   report = by_region(["jan", "feb", "mar", "apr"])
   expect report.columns == [:part("jan"), :part("feb"), :part("mar"), :part("apr")]
-  expect lines(report) == [
+  expect row_lines(report) == [
     "total (8, 60) | jan (3, 16) | feb (3, 13) | mar (2, 31)",
     "north (5, 24) | jan (2, 12) | feb (2, 11) | mar (1, 1)",
     "south (2, 34) | jan (1, 4) | mar (1, 30)",
@@ -151,19 +151,19 @@ test "listed parts are the columns, and one with no entries has no cell" {
 }
 
 fn by_region(months: [Text], limits: [(Text, Size)] = []) -> Report<Text, Int> {
-  monthly_sales().report(["region"], 0, add, across: "month", limits: limits, columns: months)
+  region_month_sales().report(["region"], 0, add, across: "month", limits: limits, columns: months)
 }
 
 test "a slice's report has the listed columns too" {
-  west = monthly_sales().slice([("region", "west")])
+  west = region_month_sales().slice([("region", "west")])
   report = west.report(["store"], 0, add, across: "month", columns: ["jan", "feb", "mar"])
   expect report.columns == [:part("jan"), :part("feb"), :part("mar")]
-  expect lines(report) == ["total (1, 2) | feb (1, 2)", "truro (1, 2) | feb (1, 2)"]
+  expect row_lines(report) == ["total (1, 2) | feb (1, 2)", "truro (1, 2) | feb (1, 2)"]
 }
 
 test "the order applies to the rows, and isn't asked about listed columns" {
   refuses_months = each(false, true)
-  report = monthly_sales()
+  report = region_month_sales()
     .report(
       ["region"],
       0,
@@ -177,7 +177,7 @@ test "the order applies to the rows, and isn't asked about listed columns" {
       columns: ["feb", "apr", "jan", "mar"],
     )
   expect report.columns == [:part("feb"), :part("apr"), :part("jan"), :part("mar")]
-  expect lines(report) == [
+  expect row_lines(report) == [
     "total (8, 60) | feb (3, 13) | jan (3, 16) | mar (2, 31)",
     "south (2, 34) | jan (1, 4) | mar (1, 30)",
     "* (6, 26) | feb (3, 13) | jan (2, 12) | mar (1, 1)",
@@ -187,7 +187,7 @@ test "the order applies to the rows, and isn't asked about listed columns" {
 test "a limit keeps the first listed columns, empty or not" {
   report = by_region(["apr", "mar", "jan", "feb"], limits: [("month", 2)])
   expect report.columns == [:part("apr"), :part("mar"), :others]
-  expect lines(report) == [
+  expect row_lines(report) == [
     "total (8, 60) | mar (2, 31) | * (6, 29)",
     "north (5, 24) | mar (1, 1) | * (4, 23)",
     "south (2, 34) | mar (1, 30) | * (1, 4)",
@@ -200,26 +200,27 @@ test "a limit keeps the first listed columns, empty or not" {
 
 test "a part that's listed twice keeps its first place" {
   report =
-    monthly_sales().report([], 0, add, across: "month", columns: ["mar", "jan", "mar", "feb"])
+    region_month_sales().report([], 0, add, across: "month", columns: ["mar", "jan", "mar", "feb"])
   expect report.columns == [:part("mar"), :part("jan"), :part("feb")]
-  expect lines(report) == ["total (8, 60) | mar (2, 31) | jan (3, 16) | feb (3, 13)"]
+  expect row_lines(report) == ["total (8, 60) | mar (2, 31) | jan (3, 16) | feb (3, 13)"]
 }
 
 test "an empty map has the listed columns" {
-  report = no_monthly_sales().report(["region"], 0, add, across: "month", columns: ["jan", "feb"])
-  expect report.columns == [:part("jan"), :part("feb")] and lines(report) == ["total (0, 0)"]
+  report =
+    no_region_month_sales().report(["region"], 0, add, across: "month", columns: ["jan", "feb"])
+  expect report.columns == [:part("jan"), :part("feb")] and row_lines(report) == ["total (0, 0)"]
 }
 
 test "without a level across, a list has no effect" {
-  report = monthly_sales().report(["region"], 0, add, columns: ["jan", "feb", "mar"])
+  report = region_month_sales().report(["region"], 0, add, columns: ["jan", "feb", "mar"])
   expect report.columns == []
-  expect lines(report) == ["total (8, 60)", "north (5, 24)", "south (2, 34)", "west (1, 2)"]
+  expect row_lines(report) == ["total (8, 60)", "north (5, 24)", "south (2, 34)", "west (1, 2)"]
 }
 
 test "entries whose part isn't listed are among the others, so the cells still add up" {
   report = by_region(["feb", "apr"])
   expect report.columns == [:part("feb"), :part("apr"), :others]
-  expect lines(report) == [
+  expect row_lines(report) == [
     "total (8, 60) | feb (3, 13) | * (5, 47)",
     "north (5, 24) | feb (2, 11) | * (3, 13)",
     "south (2, 34) | * (2, 34)",
@@ -232,8 +233,8 @@ test "entries whose part isn't listed are among the others, so the cells still a
 }
 
 test "an empty list leaves only the others" {
-  report = monthly_sales().report([], 0, add, across: "month", columns: [])
-  expect report.columns == [:others] and lines(report) == ["total (8, 60) | * (8, 60)"]
+  report = region_month_sales().report([], 0, add, across: "month", columns: [])
+  expect report.columns == [:others] and row_lines(report) == ["total (8, 60) | * (8, 60)"]
 }
 
 test "columns of any key type can be listed" {
@@ -255,7 +256,7 @@ fn expect_listed<K: Key + Copy + Owned>(empty: K, filled: K) {
 }
 
 test "a report checks its names before any function runs" {
-  sales = if each(false, true) { monthly_sales() } else { no_monthly_sales() }
+  sales = if each(false, true) { region_month_sales() } else { no_region_month_sales() }
   expect check_names(sales, ["shop"], []) fails :unknown("shop")
   expect check_names(sales, ["region"], [("shop", 1)]) fails :unknown("shop")
   expect check_names(sales, ["region", "region", "shop"], []) fails :unknown("shop")
@@ -285,12 +286,12 @@ fn check_names(
 data Unordered {}
 
 test "a failure of the step or of the order passes through a report" {
-  sales = monthly_sales()
+  sales = region_month_sales()
   expect sales.report(["region"], 0, (sum, _, sold) => {
     if sold == 30 { fail Stopped {} }
     sum + sold
   }) fails Stopped {}
 
   expect sales.report(["region"], 0, add, order: (_, _, _) => fail Unordered {}) fails Unordered {}
-  expect sales.entries() == monthly_sales().entries()
+  expect sales.entries() == region_month_sales().entries()
 }

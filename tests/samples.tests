@@ -1,6 +1,8 @@
+// The small maps and the helpers that the tests with examples share.
 import levelmap { LevelMap }
 
-pub fn sample_sales() -> LevelMap<Text, Int> {
+// By region, store and product. It has only four entries, so a test can list them all.
+pub fn product_sales() -> LevelMap<Text, Int> {
   var sales = LevelMap<Text, Int>.new(["region", "store", "product"])
   sales.put(["north", "leeds", "tea"], 5)
   sales.put(["north", "leeds", "jam"], 2)
@@ -9,8 +11,9 @@ pub fn sample_sales() -> LevelMap<Text, Int> {
   sales
 }
 
-pub fn monthly_sales() -> LevelMap<Text, Int> {
-  var sales = no_monthly_sales()
+// By region, store and month. It has enough of each for a report to rank and limit them.
+pub fn region_month_sales() -> LevelMap<Text, Int> {
+  var sales = no_region_month_sales()
   sales.put(["north", "leeds", "jan"], 5)
   sales.put(["north", "leeds", "feb"], 3)
   sales.put(["north", "york", "jan"], 7)
@@ -22,9 +25,11 @@ pub fn monthly_sales() -> LevelMap<Text, Int> {
   sales
 }
 
-pub fn no_monthly_sales() -> LevelMap<Text, Int> { LevelMap.new(["region", "store", "month"]) }
+// An empty map with those levels.
+pub fn no_region_month_sales() -> LevelMap<Text, Int> { LevelMap.new(["region", "store", "month"]) }
 
-pub fn store_sales() -> LevelMap<Text, Int> {
+// By store and month. The stores have different months, so removing some tests the order.
+pub fn store_month_sales() -> LevelMap<Text, Int> {
   var sales = LevelMap<Text, Int>.new(["store", "month"])
   sales.put(["leeds", "jan"], 5)
   sales.put(["leeds", "feb"], 3)
@@ -41,6 +46,6 @@ pub fn store_sales() -> LevelMap<Text, Int> {
 pub fn add(take sum: Int, _key: [Text], sold: Int) -> Int { sum + sold }
 
 // The entries in their order, each written like "north/leeds/tea 5".
-pub fn lines<V: Copy + Owned + Shown>(map: LevelMap<Text, V>) -> List<Text> {
+pub fn entry_lines<V: Copy + Owned + Shown>(map: LevelMap<Text, V>) -> List<Text> {
   map.entries().map(entry => "{entry.key.join("/")} {entry.value}")
 }
