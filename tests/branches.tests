@@ -1,4 +1,5 @@
 import levelmap { LevelMap, WrongKeySize }
+import ./failures { Stopped }
 import ./samples { product_sales }
 
 test "each branch counts the entries below it" {
@@ -22,13 +23,14 @@ test "a branch vanishes with its last entry" {
   expect sales.children([]) == [("north", 2)] and sales.children(["north"]) == [("leeds", 2)]
 }
 
-data Found { store: Text }
-
 test "each stops at its closure's first failure" {
-  expect product_sales()
-    .each((key, sold) => if sold < 5 { fail Found { store: key[1] } }) fails Found {
-      store: "leeds",
-    }
+  var stores = List<Text>()
+  expect product_sales().each((key, sold) => {
+    stores.push(key[1])
+    if sold < 5 { fail Stopped {} }
+  }) fails Stopped {}
+
+  expect stores == ["leeds", "leeds"]
 }
 
 test "maps with the same entries are equal, however they came about" {

@@ -1,4 +1,5 @@
 import levelmap { Collisions, LevelMap, WrongKeySize }
+import ./failures { Stopped }
 import ./samples { entry_lines, product_sales }
 
 test "an entry can be read, replaced and removed" {
@@ -43,11 +44,9 @@ test "update changes a value in place, or starts a new one" {
   expect sales.size() == 5
 }
 
-data Closed {}
-
 test "an update that fails leaves no empty branch behind" {
   var sales = product_sales()
-  expect sales.update(["west", "truro", "tea"], 0, _ => fail Closed {}) fails Closed {}
+  expect sales.update(["west", "truro", "tea"], 0, _ => fail Stopped {}) fails Stopped {}
   expect sales == product_sales()
 }
 
@@ -55,8 +54,8 @@ test "an update that fails keeps an existing entry in its place, with what was d
   var sales = product_sales()
   expect sales.update(["north", "leeds", "tea"], 0, sold => {
     sold += 1
-    fail Closed {}
-  }) fails Closed {}
+    fail Stopped {}
+  }) fails Stopped {}
 
   expect entry_lines(sales)
     == ["north/leeds/tea 6", "north/leeds/jam 2", "north/york/tea 7", "south/bath/jam 4"]

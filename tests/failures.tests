@@ -3,6 +3,7 @@
 import ./drawn { Slice, Subject, free_in, slices_for }
 import ./model { Model }
 
+// What any test's function fails with, to show that a call passes its failure on.
 pub data Stopped {}
 
 // Fails at one of the calls that it's told to expect, which `number` chooses.

@@ -1,4 +1,5 @@
 import levelmap { Collisions, LevelMap }
+import ./failures { Stopped }
 import ./samples { entry_lines, product_sales }
 
 test "a slice can be grafted under a new branch" {
@@ -55,16 +56,14 @@ test "a combining function gets the existing value and then the incoming one" {
   expect sales.count(["north"]) == 4
 }
 
-data TooFew {}
-
 test "a combining function that fails partway changes nothing" {
   var sales = product_sales(), more = product_sales()
   more.put(["east", "ely", "tea"], 1)
   expect sales.graft_with([], more, (a, b) => if a < 5 {
-    fail TooFew {}
+    fail Stopped {}
   } else {
     a + b
-  }) fails TooFew {}
+  }) fails Stopped {}
 
   expect sales == product_sales()
 }

@@ -1,4 +1,5 @@
 import levelmap { LevelMap }
+import ./failures { Stopped }
 import ./samples { entry_lines, product_sales }
 
 // Its levels are in the opposite order to those of the sales. The south has no price for jam.
@@ -21,11 +22,9 @@ test "each entry meets the shallow entry that agrees with it by level name" {
   ]
 }
 
-data NoPrice {}
-
 test "the caller can treat a missing partner as a failure" {
   expect product_sales()
-    .line_up(sample_prices(), (_, price) => copy (price else fail NoPrice {})) fails NoPrice {}
+    .line_up(sample_prices(), (_, price) => copy (price else fail Stopped {})) fails Stopped {}
 }
 
 test "the shallow entries that have no partner can be listed" {

@@ -171,7 +171,7 @@ test "the order applies to the rows, and isn't asked about listed columns" {
       across: "month",
       limits: [("region", 1)],
       order: (level, a, b) => {
-        if refuses_months and level == "month" { fail Unordered {} }
+        if refuses_months and level == "month" { fail Stopped {} }
         largest_first(level, a, b)
       },
       columns: ["feb", "apr", "jan", "mar"],
@@ -283,8 +283,6 @@ fn check_names(
   )
 }
 
-data Unordered {}
-
 test "a failure of the step or of the order passes through a report" {
   sales = region_month_sales()
   expect sales.report(["region"], 0, (sum, _, sold) => {
@@ -292,6 +290,6 @@ test "a failure of the step or of the order passes through a report" {
     sum + sold
   }) fails Stopped {}
 
-  expect sales.report(["region"], 0, add, order: (_, _, _) => fail Unordered {}) fails Unordered {}
+  expect sales.report(["region"], 0, add, order: (_, _, _) => fail Stopped {}) fails Stopped {}
   expect sales.entries() == region_month_sales().entries()
 }

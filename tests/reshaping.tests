@@ -1,4 +1,5 @@
 import levelmap { Collisions, LevelMap }
+import ./failures { Stopped }
 import ./samples { entry_lines, product_sales }
 
 test "reordering moves each part with its level, and counts the new branches" {
@@ -58,15 +59,10 @@ test "collapsing a level combines the values that meet, down to a single total" 
   expect by_region.collapsed("store", max) fails :unknown("store")
 }
 
-data Overflow {}
-
 test "a collapse passes on its combining function's failure" {
   var sales = product_sales()
   sales.put(["north", "hull", "tea"], Int.max_value())
-  expect sales.collapsed(
-    "store",
-    (a, b) => a.checked_add(b) else fail Overflow {},
-  ) fails Overflow {}
+  expect sales.collapsed("store", (a, b) => a.checked_add(b) else fail Stopped {}) fails Stopped {}
 }
 
 test "a level can take any name that's free" {
