@@ -4,6 +4,7 @@
 pub module
 
 part parts/grafting
+part parts/levelmap_proofs
 part parts/lining_up
 part parts/reporting
 part parts/reporting_proofs
@@ -46,48 +47,6 @@ pub type LevelMap<K: Key + Copy + Owned, V: Copy + Owned> {
 
 // Two maps are equal if they have the same levels in the same order, and the same entries in any.
 LevelMap is Equal
-
-pub proof fn equal_means_same_entries<K: Key + Copy + Owned, V: Copy + Owned + Equal>(
-  a: LevelMap<K, V>,
-  b: LevelMap<K, V>,
-) {
-  spec agree = a.levels == b.levels and every key: List<K> { a.at(key) == b.at(key) }
-
-  claim (a == b) == agree
-
-  if agree { tree.agreeing_trees_are_equal(a.root, b.root, a.levels.size) }
-  if a == b {
-    prove every key: List<K> { a.at(key) == b.at(key) } by {
-      tree.equal_trees_agree(a.root, b.root, key)
-    }
-  }
-}
-
-// Whether the entries that both maps have are in the same order in each, for use in claims.
-pub spec fn LevelMap.keeps_order_of(self, earlier: LevelMap<K, V>) -> Bool {
-  @root.keeps_order_of(earlier.root)
-}
-
-// That order is the one that `entries` lists them in.
-pub proof fn kept_order_shows_in_entries<K: Key + Copy + Owned, V: Copy + Owned>(
-  earlier: LevelMap<K, V>,
-  later: LevelMap<K, V>,
-  a: List<K>,
-  b: List<K>,
-) {
-  require later.keeps_order_of(earlier)
-  require later.at(a) is not none, later.at(b) is not none
-
-  claim if is_listed_before(a, b, earlier.entries()) { is_listed_before(a, b, later.entries()) }
-
-  tree.only_one_comes_first(later.root, a, b)
-}
-
-spec fn is_listed_before<K: Key, V>(a: [K], b: [K], entries: [Entry<K, V>]) -> Bool {
-  entries.find_where(entry => entry.key == a) is some(first)
-    and entries.find_where(entry => entry.key == b) is some(second)
-    and first < second
-}
 
 pub type Entry<K, V> = tree.Entry<K, V>
 pub type LevelError = naming.LevelError

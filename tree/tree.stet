@@ -1,7 +1,7 @@
 // The nested maps behind a LevelMap. A tree knows the parts of a key only by their positions. It
 // knows nothing of the levels' names, or that its keys are all the same size.
 
-part comparing, listing, listing_specs, merging, selecting, selecting_specs
+part comparing, entry, listing, listing_specs, merging, selecting, selecting_specs
 
 import format { Coded }
 import ../levels { pick }
