@@ -1,10 +1,11 @@
-// Says which entries a row or a column covers, for use in claims. It goes only by what the report
-// shows, so it's the same for any order and limits. `positions` has the place in a key of each
-// level that goes down the page.
+// The terms that the claims on `LevelMap.report` use: first those about rows, and then those about
+// cells and columns. They go only by what the report shows, so they're the same for any order and
+// limits. `positions` has the place in a key of each level that goes down the page.
 import ../tree/tree { Entry }
 import ./report { Heading, Row }
 import ./summaries { is_summary }
 
+// The entries that the row with these parts covers.
 pub spec fn covered_by<K: Key, V, S>(
   rows: [Row<K, S>],
   parts: [Heading<K>],
@@ -44,6 +45,37 @@ pub spec fn has_own_row<K: Key, S>(
   }
 }
 
+// Whether the row with these parts comes first, and the rest are different rows beneath it, none of
+// them empty.
+pub spec fn is_outline<K: Key, S>(rows: [Row<K, S>], parts: [Heading<K>]) -> Bool {
+  rows.size > 0 and rows[0].parts == parts and every j in 1..rows.size {
+    rows[j].count > 0
+      and rows[j].parts.size > parts.size
+      and parts.is_prefix_of(rows[j].parts)
+      and every i in 0..j { rows[i].parts != rows[j].parts }
+  }
+}
+
+// Whether each row from `start` on counts as much as those directly beneath it. There's nothing
+// beneath an others row, or one at the last of the levels.
+pub spec fn add_up_from<K: Key, S>(start: Int, rows: [Row<K, S>], levels: Int) -> Bool {
+  opaque
+
+  every at, row in rows {
+    is_last = row.parts.size == levels or row.parts.has(:others)
+    at < start or count_beneath(rows, row.parts) == if is_last { 0 } else { row.count }
+  }
+}
+
+// The sum of the counts of the rows that are directly beneath the one with these parts.
+pub spec fn count_beneath<K: Key, S>(rows: [Row<K, S>], parts: [Heading<K>]) -> Int {
+  rows.sum(row => if row.parts.size == parts.size + 1 and parts.is_prefix_of(row.parts) {
+    row.count
+  } else {
+    0
+  })
+}
+
 // Whether a row's cells share out the entries that it covers, each summing up those in its column.
 pub spec fn cells_match_columns<K: Key + Copy, V, S: Copy + Owned, E>(
   row: Row<K, S>,
@@ -65,15 +97,6 @@ pub spec fn cells_match_columns<K: Key + Copy, V, S: Copy + Owned, E>(
         and cell.count == inside.size
         and is_summary(cell.summary, inside, start, step)
     }
-}
-
-// Whether these items come in the order that they first do in `order`.
-pub spec fn are_in_order<T: Key>(items: [T], order: [T]) -> Bool {
-  opaque
-
-  every j in 0..items.size {
-    every i in 0..j { comes_before(items[i], items[j], order) }
-  }
 }
 
 pub spec fn in_column<K: Key + Copy, V>(
@@ -112,10 +135,6 @@ pub spec fn are_first_listed<K: Key>(kept: [K], listed: [K], limit: Size?) -> Bo
     }
 }
 
-spec fn comes_before<K: Key>(a: K, b: K, listed: [K]) -> Bool {
-  listed.find(a) is some(first) and listed.find(b) is some(second) and first < second
-}
-
 // Whether there's a heading for each of these parts, in order, and then at most the others.
 pub spec fn are_headings<K: Key + Copy>(
   headings: [Heading<K>],
@@ -130,6 +149,7 @@ pub spec fn are_headings<K: Key + Copy>(
   }
 }
 
+// The headings' parts, without the others.
 pub spec fn parts_in<K: Key + Copy>(headings: [Heading<K>]) -> [K] {
   headings.filter_map(heading => if heading is :part(part) { some(part) } else { none })
 }
@@ -152,33 +172,15 @@ pub spec fn has_other_parts<K: Key, V>(
   }
 }
 
-// The sum of the counts of the rows that are directly beneath the one with these parts.
-pub spec fn count_beneath<K: Key, S>(rows: [Row<K, S>], parts: [Heading<K>]) -> Int {
-  rows.sum(row => if row.parts.size == parts.size + 1 and parts.is_prefix_of(row.parts) {
-    row.count
-  } else {
-    0
-  })
-}
-
-// Whether each row from `start` on counts as much as those directly beneath it. There's nothing
-// beneath an others row, or one at the last of the levels.
-pub spec fn add_up_from<K: Key, S>(start: Int, rows: [Row<K, S>], levels: Int) -> Bool {
+// Whether these items come in the order that they first do in `order`.
+pub spec fn are_in_order<T: Key>(items: [T], order: [T]) -> Bool {
   opaque
 
-  every at, row in rows {
-    is_last = row.parts.size == levels or row.parts.has(:others)
-    at < start or count_beneath(rows, row.parts) == if is_last { 0 } else { row.count }
+  every j in 0..items.size {
+    every i in 0..j { comes_before(items[i], items[j], order) }
   }
 }
 
-// Whether the row with these parts comes first, and the rest are different rows beneath it, none of
-// them empty.
-pub spec fn is_outline<K: Key, S>(rows: [Row<K, S>], parts: [Heading<K>]) -> Bool {
-  rows.size > 0 and rows[0].parts == parts and every j in 1..rows.size {
-    rows[j].count > 0
-      and rows[j].parts.size > parts.size
-      and parts.is_prefix_of(rows[j].parts)
-      and every i in 0..j { rows[i].parts != rows[j].parts }
-  }
+spec fn comes_before<K: Key>(a: K, b: K, listed: [K]) -> Bool {
+  listed.find(a) is some(first) and listed.find(b) is some(second) and first < second
 }

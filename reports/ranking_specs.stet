@@ -5,10 +5,12 @@ part of ranking
 // The parts that are kept, in order.
 pub spec fn Ranking.parts(self) -> [K] { @kept.items().map(item => item.key) }
 
+// Whether it's the heading of a part that's kept, or of the others.
 pub spec fn Ranking.keeps(self, heading: Heading<K>) -> Bool {
   if heading is :part(part) { @kept.has(part) }
 }
 
+// Whether an entry with this key comes under the heading.
 pub spec fn Ranking.puts_under(self, heading: Heading<K>, key: [K]) -> Bool {
   key.get(@position) is some(part) and match heading {
     :part(shown) => shown == part and @kept.has(part)

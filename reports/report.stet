@@ -10,7 +10,8 @@ pub data Row<K, S> { parts: List<Heading<K>>, count: Size, summary: S, cells: Li
 
 pub data Cell<K, S> { column: Heading<K>, count: Size, summary: S }
 
-// One of a level's parts, or all of those that a limit left over.
+// One of a level's parts, or all the rest: those that a limit left over and, if the columns are
+// listed, any that aren't in the list.
 pub type Heading<K> = part(K) | others
 
 // What a row or a column is judged by, when it's put in order among its siblings.

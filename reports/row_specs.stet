@@ -2,6 +2,7 @@
 
 part of rows
 
+// Whether every row sums up the entries that it covers.
 pub spec fn all_sum_up<K: Key + Copy + Owned, V, S: Copy + Owned, E>(
   rows: [Row<K, S>],
   entries: [read Entry<K, V>],
@@ -61,6 +62,7 @@ pub spec fn cells_match_ranking<K: Key + Copy + Owned, V, S: Copy + Owned, E>(
     }
 }
 
+// Whether every entry has a row's parts.
 pub spec fn all_agree<K: Key, V>(
   parts: [Heading<K>],
   entries: [read Entry<K, V>],

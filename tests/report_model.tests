@@ -1,6 +1,6 @@
-// Compares totals and reports with plain versions, written from the tickets. Those search the list
-// of entries for each part, and judge a part by one number. A summary spells out each key and value
-// that its step saw, so an entry that's lost, doubled or out of order shows.
+// Compares totals and reports with plain versions, which follow README.md's "Totals and reports".
+// Those search the list of entries for each part, and judge a part by one number. A summary spells
+// out each key and value that its step saw, so an entry that's lost, doubled or out of order shows.
 import levelmap { Cell, Entry, Heading, Report, Row }
 import ./drawn { Depth, Parts, Subject, max_levels, shuffled }
 
