@@ -68,7 +68,4 @@ pub proof fn order_goes_by_place<K: Key + Copy + Owned>(
   }
 
   headings_have_places(ranking, ranking.all_headings(), true)
-  prove every heading in headings {
-    ranking.all_headings().find(heading) == ranking.place(heading)
-  }
 }
