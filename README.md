@@ -94,7 +94,7 @@ fn lines(stock: Stock) -> List<Text> {
 | `reordered(levels)`, `swapped(a, b)` | Returns a new map with the levels in another order. |
 | `with_level(name, part_of, above: level)` | Returns a new map with one more level. `part_of` gets each key and value. Without `above`, the level goes at the bottom. |
 | `without_level(name)` | Returns a new map with one level fewer. It's refused if entries would collide. |
-| `collapsed(name, combine)` | Removes a level too, but combines the values that collide. |
+| `collapsed(name, combine)` | Returns a new map with one level fewer, where the values that collide are combined. |
 | `rename(level, new_name)` | Renames a level in place. |
 | `deep.line_up(shallow, pair)` | Returns a new map with `pair(value, partner)` at each of `deep`'s keys. The partner is the shallow value whose key agrees by level name, or none. |
 | `shallow.unmatched_in(deep)` | Returns the shallow entries that are nobody's partner. |
